@@ -1,0 +1,3 @@
+// Finds every place where labeled line segments meet, with exact coordinates.
+
+pub module
