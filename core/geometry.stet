@@ -1,0 +1,78 @@
+// How two segments meet.
+
+import ./points { ExactPoint, Point, Position }
+
+// A segment without its label. It starts at the end that the sweep reaches first.
+pub data Span { start: Point, end: Point } where start <= end
+
+pub type Contact =
+  | crossing(ExactPoint)   // They share one point, which is an end of neither.
+  | touch(Point)           // They share one point, which is an end of one or both.
+  | overlap(Point, Point)  // They share everything from the first point to the second.
+
+pub fn span_between(a: Point, b: Point) -> Span { Span { start: min(a, b), end: max(a, b) } }
+
+pub fn Span.dx(self) -> Int { @end.x - @start.x }
+pub fn Span.dy(self) -> Int { @end.y - @start.y }
+
+// Returns a positive number if `point` is above the span's line, a negative one if it's below, and
+// 0 if it's on the line or the span has no length. The left of a vertical line counts as above it.
+fn Span.side(self, point: Point) -> Int {
+  @dx() * (point.y - @start.y) - @dy() * (point.x - @start.x)
+}
+
+// Returns a positive number if `other` is steeper, a negative one if it's less steep, and 0 if the
+// two are parallel or one has no length. A vertical span is the steepest of all.
+pub fn Span.turn_to(self, other: Span) -> Int { @dx() * other.dy() - @dy() * other.dx() }
+
+// Whether the other's ends are strictly on opposite sides of this span's line.
+fn Span.separates(self, other: Span) -> Bool {
+  @side(other.start).sign() * @side(other.end).sign() < 0
+}
+
+pub fn crosses(a: Span, b: Span) -> Bool { a.separates(b) and b.separates(a) }
+
+pub fn crossing_of(a: Span, b: Span) -> Position {
+  require crosses(a, b)
+
+  // The crossing is `part / scale` of the way along a.
+  part = b.side(a.start).abs()
+  scale = a.turn_to(b).abs()
+  (x, x_rest) = interpolate(a.start.x, a.end.x, part, scale)
+  (y, y_rest) = interpolate(a.start.y, a.end.y, part, scale)
+  Position { floor: Point { x, y }, x_rest, y_rest, scale }
+}
+
+// Returns the number that's `part / scale` of the way from `first` to `last`, as its floor and the
+// rest in units of `1 / scale`.
+fn interpolate(
+  first: points.Coordinate,
+  last: points.Coordinate,
+  part: Int,
+  scale: Int,
+) -> (points.Coordinate, Int) {
+  require 0 < part < scale
+
+  offset = i128(last - first) * part
+  whole = offset.floor_div(scale)
+  (first + Int(whole), Int(offset - whole * scale))
+}
+
+// Returns what two spans share, or none if they're apart.
+pub fn contact(a: Span, b: Span) -> Contact? {
+  (a_start, a_end) = (b.side(a.start).sign(), b.side(a.end).sign())
+  (b_start, b_end) = (a.side(b.start).sign(), a.side(b.end).sign())
+
+  if a_start == 0 and a_end == 0 and b_start == 0 and b_end == 0 { return collinear_contact(a, b) }
+  if a_start * a_end > 0 or b_start * b_end > 0 { return none }
+  if a_start == 0 { return :touch(a.start) }
+  if a_end == 0 { return :touch(a.end) }
+  if b_start == 0 { return :touch(b.start) }
+  if b_end == 0 { return :touch(b.end) }
+  :crossing(crossing_of(a, b).exact())
+}
+
+fn collinear_contact(a: Span, b: Span) -> Contact? {
+  (first, last) = (max(a.start, b.start), min(a.end, b.end))
+  if first < last { :overlap(first, last) } else if first == last { :touch(first) } else { none }
+}
