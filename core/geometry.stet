@@ -21,6 +21,12 @@ fn Span.side(self, point: Point) -> Int {
   @dx() * (point.y - @start.y) - @dy() * (point.x - @start.x)
 }
 
+// Like `side`, for a position that may be between the grid's points.
+pub fn Span.side_of(self, position: Position) -> i128 {
+  i128(@side(position.floor)) * position.scale
+    + (i128(@dx()) * position.y_rest - i128(@dy()) * position.x_rest)
+}
+
 // Returns a positive number if `other` is steeper, a negative one if it's less steep, and 0 if the
 // two are parallel or one has no length. A vertical span is the steepest of all.
 pub fn Span.turn_to(self, other: Span) -> Int { @dx() * other.dy() - @dy() * other.dx() }

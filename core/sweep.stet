@@ -1,0 +1,125 @@
+// The Bentley-Ottmann sweep.
+//
+// The sweep visits points by x and then by y, as if its line leaned a little. So it reaches a
+// vertical segment's lower end first and then climbs it, and such segments need no special case.
+
+import ./block_list { BlockList }
+import ./geometry { Span }
+import ./points { Position }
+
+// A span, and where its segment is in the caller's list.
+pub data Strand { span: Span, index: Size }
+
+// A point where some strand starts or ends, or where two cross.
+pub type Stop {
+  pub readonly position: Position,
+
+  // The strands that started earlier and reach this point, from the steepest to the least steep.
+  pub readonly arriving: List<Strand> = [],
+
+  // The strands that start here, including any of no length.
+  pub readonly starting: List<Strand> = [],
+
+  // The strands of both kinds that go on past this point, from the least steep to the steepest.
+  pub readonly leaving: List<Strand> = [],
+}
+
+type Sweep {
+  // The strands that haven't been reached. The next one to start is last.
+  waiting: List<Strand>,
+
+  // The strands that the sweep line cuts, from bottom to top.
+  active: BlockList<Strand> = BlockList.new(),
+
+  // Where the active strands end, and the crossings found so far. A point may be here many times.
+  events: Heap<Position> = Heap(),
+}
+
+// Calls `visit` once for each stop, in order.
+pub fn each_stop(spans: [Span], visit: fn(Stop)) {
+  var waiting = List.filled_by(spans.size, index => Strand { span: spans[index], index })
+  waiting.sort_with((a, b) => a.span.start > b.span.start)
+
+  var sweep = Sweep { waiting }
+  while sweep.next_position() is some(position) {
+    var stop = Stop { position }
+    sweep.take_events(edit stop)
+    sweep.pass(edit stop)
+    visit(stop)
+  }
+}
+
+fn is_earlier(a: Position, b: Position) -> Bool { a.compare(b) < 0 }
+
+fn Sweep.next_position(self) -> Position? {
+  next_strand = @waiting.last() else return @events.peek()
+  start = points.position_of(next_strand.span.start)
+  if @events.peek() is some(event) and is_earlier(event, start) { event } else { start }
+}
+
+// Takes everything that's due at the stop off the two queues.
+fn Sweep.take_events(edit self, edit stop: Stop) {
+  while @events.peek() is some(event) and event.compare(stop.position) == 0 {
+    @events.pop(is_earlier)
+  }
+
+  while @waiting.last() is some(strand) and stop.position.is_at(strand.span.start) {
+    stop.starting.push(strand)
+    @waiting.pop()
+
+    // The end of a strand of no length is this stop, which mustn't be visited again.
+    if strand.span.end != strand.span.start {
+      @events.push(points.position_of(strand.span.end), is_earlier)
+    }
+  }
+}
+
+// Moves the sweep line past the stop. The strands that arrive there are next to each other on the
+// line, and those that leave take their place.
+fn Sweep.pass(edit self, edit stop: Stop) {
+  position = stop.position
+  place = @active.search(strand => strand.span.side_of(position) > 0)
+
+  var beyond = place
+  while @active.item_at(beyond) is some(strand) and strand.span.side_of(position) == 0 {
+    stop.arriving.push(strand)
+    beyond = @active.after(beyond)
+  }
+
+  stop.find_leaving()
+
+  // Only strands that have just become neighbors are compared.
+  (below, above) = (@active.item_before(place), @active.item_at(beyond))
+  if stop.leaving.is_empty() {
+    @watch_neighbors(below, above)
+  } else {
+    @watch_neighbors(below, stop.leaving.first())
+    @watch_neighbors(stop.leaving.last(), above)
+  }
+
+  @active.replace(place, stop.arriving.size, stop.leaving)
+}
+
+fn Stop.find_leaving(edit self) {
+  for strand in reverse @arriving {
+    if not @position.is_at(strand.span.end) { @leaving.push(strand) }
+  }
+
+  // Strands that pass through a point come out in the opposite order, so only new ones need a sort.
+  if @starting.is_empty() { return }
+  for strand in @starting {
+    if not @position.is_at(strand.span.end) { @leaving.push(strand) }
+  }
+
+  @leaving.sort_with((a, b) => a.span.turn_to(b.span) > 0)
+}
+
+// Queues the point where two neighbors cross, if that's still ahead, which it is when the lower one
+// is the steeper. A touch needs no event, since the sweep stops at every end anyway.
+fn Sweep.watch_neighbors(edit self, below: Strand?, above: Strand?) {
+  lower = below?.span else return
+  upper = above?.span else return
+  if upper.turn_to(lower) > 0 and geometry.crosses(lower, upper) {
+    @events.push(geometry.crossing_of(lower, upper), is_earlier)
+  }
+}
