@@ -3,5 +3,83 @@
 pub module
 
 import ./core/fraction
+import ./core/geometry { Span }
+import ./core/meetings
+import ./core/points
+import ./core/sweep { Stop }
 
+// No coordinate may be above this, or below its negative.
+pub const max_coordinate = points.max_coordinate
+
+pub type Coordinate = points.Coordinate
+pub type Point = points.Point
 pub type Fraction = fraction.Fraction
+pub type ExactPoint = points.ExactPoint
+pub type Kind = meetings.Kind
+
+// A segment includes both of its ends. They may be in either order, or be the same point.
+pub data Segment<Label> { label: Label, start: Point, end: Point }
+
+// A coordinate is beyond `max_coordinate`.
+pub data OutOfRange { coordinate: Int }
+
+pub OutOfRange is Shown {
+  fn text(self) -> LogLine {
+    "the coordinate {@coordinate} isn't between -{max_coordinate} and {max_coordinate}"
+  }
+}
+
+// Makes a segment from two `(x, y)` pairs, which may come from outside the program.
+pub fn Segment.new(take label: Label, start: (Int, Int), end: (Int, Int)) -> Segment<Label>
+    fails OutOfRange {
+  claim succeeds == [start.0, start.1, end.0, end.1].all(n => -1_000_000_000 <= n <= 1_000_000_000)
+  claim if succeeds { (result.start.x, result.start.y) == start }
+  claim if succeeds { (result.end.x, result.end.y) == end }
+
+  Segment { label, start: checked_point(start), end: checked_point(end) }
+}
+
+fn checked_point(pair: (Int, Int)) -> Point {
+  x = Coordinate.of(pair.0) else fail OutOfRange { coordinate: pair.0 }
+  y = Coordinate.of(pair.1) else fail OutOfRange { coordinate: pair.1 }
+  Point { x, y }
+}
+
+fn Segment.span(self) -> Span { geometry.span_between(@start, @end) }
+
+// A segment at a meeting. `index` is its position in the input, which its label is borrowed from.
+pub data Participant<Label> { index: Size, label: read Label, ends_here: Bool }
+
+// A point that some two segments share, and that's all they share. `segments` has every segment
+// that holds the point, in the order of the input.
+pub data Meeting<Label> { point: ExactPoint, kind: Kind, segments: List<Participant<Label>> }
+
+pub data Report<Label> {
+  // Ordered by x, and then by y.
+  meetings: List<Meeting<Label>>,
+}
+
+// Finds every point where the segments meet.
+pub fn find<Label>(segments: [Segment<Label>]) -> Report<Label> {
+  var found = List<Meeting<Label>>()
+  sweep.each_stop(segments.map(segment => segment.span()), stop => {
+    if meeting_at(stop, segments) is some(meeting) { found.push(meeting) }
+  })
+
+  Report { meetings: found }
+}
+
+fn meeting_at<Label>(stop: Stop, segments: [Segment<Label>]) -> Meeting<Label>? {
+  from segments
+
+  var strands = stop.arriving + stop.starting
+  kind = try meetings.kind_at(stop.position, strands)
+  strands.sort_by_int(strand => strand.index)
+  participants = strands.map(strand => Participant {
+    index: strand.index,
+    label: segments[strand.index].label,
+    ends_here: strand.span.has_end_at(stop.position),
+  })
+
+  Meeting { point: stop.position.exact(), kind, segments: participants }
+}

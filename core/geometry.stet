@@ -15,6 +15,10 @@ pub fn span_between(a: Point, b: Point) -> Span { Span { start: min(a, b), end: 
 pub fn Span.dx(self) -> Int { @end.x - @start.x }
 pub fn Span.dy(self) -> Int { @end.y - @start.y }
 
+pub fn Span.has_end_at(self, position: Position) -> Bool {
+  position.is_at(@start) or position.is_at(@end)
+}
+
 // Returns a positive number if `point` is above the span's line, a negative one if it's below, and
 // 0 if it's on the line or the span has no length. The left of a vertical line counts as above it.
 fn Span.side(self, point: Point) -> Int {

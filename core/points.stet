@@ -28,25 +28,25 @@ pub ExactPoint is Shown {
 // The sweep's form of an exact point, at `(floor.x + x_rest / scale, floor.y + y_rest / scale)`.
 // Sharing one denominator keeps products small, and not reducing it saves time. So `==` can miss
 // that two positions are the same point: use `compare`.
-internal data Position { floor: Point, x_rest: Int, y_rest: Int, scale: Int }
+pub data Position { floor: Point, x_rest: Int, y_rest: Int, scale: Int }
   where 0 <= x_rest < scale, 0 <= y_rest < scale
 
-internal fn position_of(point: Point) -> Position {
+pub fn position_of(point: Point) -> Position {
   Position { floor: point, x_rest: 0, y_rest: 0, scale: 1 }
 }
 
-internal fn Position.is_at(self, point: Point) -> Bool {
+pub fn Position.is_at(self, point: Point) -> Bool {
   @x_rest == 0 and @y_rest == 0 and @floor == point
 }
 
 // Returns -1, 0 or 1 as this position is before, at or after the other, by x and then by y.
-internal fn Position.compare(self, other: Position) -> Int {
+pub fn Position.compare(self, other: Position) -> Int {
   by_x = fraction.compare_mixed(@floor.x, @x_rest, @scale, other.floor.x, other.x_rest, other.scale)
   if by_x != 0 { return by_x }
   fraction.compare_mixed(@floor.y, @y_rest, @scale, other.floor.y, other.y_rest, other.scale)
 }
 
-internal fn Position.exact(self) -> ExactPoint {
+pub fn Position.exact(self) -> ExactPoint {
   ExactPoint {
     x: fraction.mixed(@floor.x, @x_rest, @scale),
     y: fraction.mixed(@floor.y, @y_rest, @scale),

@@ -1,0 +1,89 @@
+// Cases that were worked out by hand, through the interface that a user sees.
+import crossings { OutOfRange, Segment }
+
+const far = crossings.max_coordinate
+
+type Row = (Str, (Int, Int), (Int, Int))
+
+fn segments_of(rows: [Row]) -> List<Segment<Text>> {
+  rows.map(((label, start, end)) => Segment<Text>.new(label, start, end))
+}
+
+// A label in brackets is of a segment that ends at the meeting.
+fn meetings_of(rows: [Row]) -> List<Text> {
+  segments = segments_of(rows)
+  crossings.find(segments).meetings.map(meeting => {
+    names = meeting.segments.map(it => if it.ends_here { "[{it.label}]" } else { "{it.label}" })
+    "{meeting.kind} {meeting.point} {names.join(" ")}"
+  })
+}
+
+test "nothing meets when there are fewer than two segments" {
+  expect meetings_of([]).is_empty()
+  expect meetings_of([("a", (0, 0), (1, 1))]).is_empty()
+  expect meetings_of([("a", (0, 0), (0, 0))]).is_empty()
+}
+
+test "meetings are ordered by x, and then by y" {
+  rows: List<Row> = [
+    ("top", (0, 3), (9, 3)),
+    ("post", (4, 3), (4, -9)),
+    ("ramp", (0, 0), (7, 1)),
+    ("brace", (1, 4), (2, 2)),
+  ]
+
+  expect meetings_of(rows)
+    == ["crossing (3/2, 3) top brace", "crossing (4, 4/7) post ramp", "touch (4, 3) top [post]"]
+}
+
+test "many segments through one point make one meeting" {
+  rows: List<Row> = [
+    ("a", (0, 0), (1, 1)),
+    ("b", (0, 1), (1, 0)),
+    ("c", (-1, 0), (2, 1)),
+    ("d", (0, -2), (1, 3)),
+  ]
+
+  expect meetings_of(rows) == ["crossing (1/2, 1/2) a b c d"]
+}
+
+test "a crossing stays one when other segments end on it" {
+  rows: List<Row> = [
+    ("stub", (2, 2), (2, 9)),
+    ("a", (0, 0), (4, 4)),
+    ("dot", (2, 2), (2, 2)),
+    ("b", (0, 4), (4, 0)),
+  ]
+
+  expect meetings_of(rows) == ["crossing (2, 2) [stub] a [dot] b"]
+}
+
+test "segments that pass through a point on one line don't cross there" {
+  rows: List<Row> = [("a", (0, 0), (4, 0)), ("b", (1, 0), (5, 0)), ("stub", (2, 0), (2, 1))]
+  expect meetings_of(rows) == ["touch (2, 0) a b [stub]"]
+}
+
+test "segments that are end to end touch, and so do two of no length" {
+  expect meetings_of([("a", (0, 0), (0, 2)), ("b", (0, 5), (0, 2))]) == ["touch (0, 2) [a] [b]"]
+  expect meetings_of([("a", (1, 1), (1, 1)), ("b", (1, 1), (1, 1))]) == ["touch (1, 1) [a] [b]"]
+}
+
+test "a coordinate beyond the limit is refused" {
+  expect Segment.new(1, (-far, far), (far, -far)) succeeds
+  expect Segment.new(1, (far + 1, 0), (0, 0)) fails OutOfRange { coordinate: 1_000_000_001 }
+  expect Segment.new(1, (0, 0), (0, -far - 1)) fails OutOfRange { coordinate: -1_000_000_001 }
+  expect "{OutOfRange { coordinate: 1 << 31 }}"
+    == "the coordinate 2147483648 isn't between -1000000000 and 1000000000"
+}
+
+// This can't be copied, compared or printed.
+unique type Cable { amps: F64 }
+
+test "a label can be of any type" {
+  segments = [
+    Segment.new(Cable { amps: 0.5 }, (0, 0), (2, 2)),
+    Segment.new(Cable { amps: 2.0 }, (0, 2), (2, 0)),
+  ]
+
+  expect crossings.find(segments).meetings[0].segments.map(it => it.label.amps) == [0.5, 2.0]
+}
