@@ -1,0 +1,96 @@
+// Compares the package with the model, on drawings that are full of special cases.
+import crossings { Segment }
+import random
+
+import ./model
+
+const far = crossings.max_coordinate
+
+type Style =
+  | crowded    // A grid so small that most segments share points, or have no length.
+  | roomy      // A grid on which most crossings are at fractions.
+  | wiring     // Only level, vertical and diagonal segments, so that many overlap.
+  | fan        // Segments that pass through one of a few points that are off the grid.
+  | stretched  // A small grid, spread over the whole range.
+  | corners    // Ends within a few units of the range's corners, so crossings are very close.
+  | anywhere
+
+fn draw_ends(style: Style, edit rng: random.Rng) -> ((Int, Int), (Int, Int)) {
+  match style {
+    :wiring => {
+      (x, y) = (rng.between(-3, 3), rng.between(-3, 3))
+      (dx, dy, length) = (rng.between(-1, 1), rng.between(-1, 1), rng.below(7))
+      ((x, y), (x + dx * length, y + dy * length))
+    }
+    :fan => {
+      (x, y) = (rng.between(-6, 6), rng.between(-6, 6))
+      ((x, y), (rng.between(-1, 1) - 2 * x, rng.between(-1, 1) - 2 * y))
+    }
+    else => {
+      [x1, y1, x2, y2] = List.filled_by(4, _ => draw_coordinate(style, edit rng)) else panic("four")
+      ((x1, y1), (x2, y2))
+    }
+  }
+}
+
+fn draw_coordinate(style: Style, edit rng: random.Rng) -> Int {
+  match style {
+    :crowded => rng.between(-2, 2)
+    :stretched => rng.between(-2, 2) * (far / 2)
+    :corners => (far - rng.below(3)) * (2 * rng.below(2) - 1)
+    :anywhere => rng.between(-far, far)
+    else => rng.between(-20, 20)
+  }
+}
+
+// Each segment's label is its index.
+fn draw(style: Style, edit rng: random.Rng) -> List<Segment<Int>> {
+  List.filled_by(rng.below(20), label => {
+    (start, end) = draw_ends(style, edit rng)
+    Segment.new(label, start, end)
+  })
+}
+
+fn meetings_of(segments: [Segment<Int>]) -> List<Text> {
+  crossings.find(segments).meetings.map(meeting => {
+    expect meeting.segments.all(it => it.label == segments[it.index].label)
+    names = meeting.segments.map(it => if it.ends_here { "[{it.label}]" } else { "{it.label}" })
+    "{meeting.kind} {meeting.point} {names.join(" ")}"
+  })
+}
+
+fn expect_same_as_model(segments: [Segment<Int>]) {
+  expect meetings_of(segments) == model.meetings(segments)
+}
+
+test "the sweep finds what testing every pair finds" (seed: u32) {
+  var rng = random.new(seed)
+  for style in Style.all { expect_same_as_model(draw(style, edit rng)) }
+}
+
+test "it does so for any three segments on a grid of nine points" {
+  var all = List<((Int, Int), (Int, Int))>()
+  for a in 0..9 {
+    for b in a..9 { all.push(((a / 3, a % 3), (b / 3, b % 3))) }
+  }
+
+  for i in 0..all.size {
+    for j in i..all.size {
+      for k in j..all.size {
+        chosen = [all[i], all[j], all[k]]
+        expect_same_as_model(List.filled_by(3, n => Segment.new(n, chosen[n].0, chosen[n].1)))
+      }
+    }
+  }
+}
+
+test "it does so when the sweep line cuts several blocks' worth of segments" {
+  var rng = random.new(each(1, 2))
+
+  // Long, nearly level segments, then a fan through one point, and then a few vertical ones.
+  var ends =
+    List.filled_by(300, row => ((rng.below(9), row), (rng.between(20, 29), row + rng.below(4))))
+  for i in 0..150 { ends.push(((40, i), (41, 149 - i))) }
+  for x in [5, 15, 40] { ends.push(((x, -1), (x, 400))) }
+  expect_same_as_model(List.filled_by(ends.size, n => Segment.new(n, ends[n].0, ends[n].1)))
+}
