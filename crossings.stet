@@ -6,6 +6,7 @@ import ./core/fraction
 import ./core/geometry { Span }
 import ./core/meetings
 import ./core/points
+import ./core/stretches
 import ./core/sweep { Stop }
 
 // No coordinate may be above this, or below its negative.
@@ -54,19 +55,37 @@ pub data Participant<Label> { index: Size, label: read Label, ends_here: Bool }
 // that holds the point, in the order of the input.
 pub data Meeting<Label> { point: ExactPoint, kind: Kind, segments: List<Participant<Label>> }
 
+// A segment in a stretch. `index` is its position in the input, which its label is borrowed from.
+pub data Member<Label> { index: Size, label: read Label }
+
+// A part of a line that two or more segments share, for as long as it's the same ones. `start` is
+// before `end`, and `segments` is in the order of the input.
+pub data Stretch<Label> { start: Point, end: Point, segments: List<Member<Label>> }
+
 pub data Report<Label> {
-  // Ordered by x, and then by y.
-  meetings: List<Meeting<Label>>,
+  meetings: List<Meeting<Label>>,   // Ordered by x, and then by y.
+  stretches: List<Stretch<Label>>,  // Ordered by their starts, and then by their ends.
 }
 
-// Finds every point where the segments meet.
+// Finds every point where the segments meet, and every stretch that they share.
 pub fn find<Label>(segments: [Segment<Label>]) -> Report<Label> {
-  var found = List<Meeting<Label>>()
+  var found = List<Meeting<Label>>(), collector = stretches.Collector.new(segments.size)
   sweep.each_stop(segments.map(segment => segment.span()), stop => {
     if meeting_at(stop, segments) is some(meeting) { found.push(meeting) }
+    collector.visit(stop)
   })
 
-  Report { meetings: found }
+  shared = collector.finish().map(stretch => Stretch {
+    start: stretch.start,
+    end: stretch.end,
+    segments: stretch.indexes.map(index => member_at(index, segments)),
+  })
+
+  Report { meetings: found, stretches: shared }
+}
+
+fn member_at<Label>(index: Size, segments: [Segment<Label>]) -> Member<Label> {
+  Member { index, label: segments[index].label }
 }
 
 fn meeting_at<Label>(stop: Stop, segments: [Segment<Label>]) -> Meeting<Label>? {

@@ -123,3 +123,15 @@ fn Sweep.watch_neighbors(edit self, below: Strand?, above: Strand?) {
     @events.push(geometry.crossing_of(lower, upper), is_earlier)
   }
 }
+
+// Takes strands that leave or reach one point, in order of steepness, and calls `visit` with the
+// range of each bundle, which is a run of strands that have the same direction.
+pub fn each_bundle(strands: [Strand], visit: fn(Size, Size)) {
+  var first = 0
+  for next in 1..=strands.size {
+    if next == strands.size or strands[first].span.turn_to(strands[next].span) != 0 {
+      visit(first, next)
+      first = next
+    }
+  }
+}

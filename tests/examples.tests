@@ -18,6 +18,13 @@ fn meetings_of(rows: [Row]) -> List<Text> {
   })
 }
 
+fn stretches_of(rows: [Row]) -> List<Text> {
+  segments = segments_of(rows)
+  crossings.find(segments).stretches.map(stretch => {
+    "{stretch.start} {stretch.end} {stretch.segments.map(it => "{it.label}").join(" ")}"
+  })
+}
+
 test "nothing meets when there are fewer than two segments" {
   expect meetings_of([]).is_empty()
   expect meetings_of([("a", (0, 0), (1, 1))]).is_empty()
@@ -66,6 +73,34 @@ test "segments that pass through a point on one line don't cross there" {
 test "segments that are end to end touch, and so do two of no length" {
   expect meetings_of([("a", (0, 0), (0, 2)), ("b", (0, 5), (0, 2))]) == ["touch (0, 2) [a] [b]"]
   expect meetings_of([("a", (1, 1), (1, 1)), ("b", (1, 1), (1, 1))]) == ["touch (1, 1) [a] [b]"]
+}
+
+test "an overlap is a stretch, and its ends aren't meetings" {
+  rows: List<Row> = [("a", (0, 0), (0, 5)), ("b", (0, 9), (0, 3))]
+  expect stretches_of(rows) == ["(0, 3) (0, 5) a b"] and meetings_of(rows).is_empty()
+}
+
+test "a stretch lasts for as long as the same segments share it" {
+  rows: List<Row> = [("a", (0, 0), (9, 9)), ("b", (1, 1), (8, 8)), ("c", (3, 3), (5, 5))]
+  expect stretches_of(rows) == ["(1, 1) (3, 3) a b", "(3, 3) (5, 5) a b c", "(5, 5) (8, 8) a b"]
+}
+
+test "a stretch ends where one segment takes over from another" {
+  rows: List<Row> = [("a", (0, 0), (6, 0)), ("b", (0, 0), (3, 0)), ("c", (3, 0), (6, 0))]
+  expect stretches_of(rows) == ["(0, 0) (3, 0) a b", "(3, 0) (6, 0) a c"]
+  expect meetings_of(rows) == ["touch (3, 0) a [b] [c]"]
+}
+
+test "what crosses or touches a stretch doesn't split it" {
+  rows: List<Row> = [
+    ("a", (0, 0), (6, 0)),
+    ("b", (6, 0), (0, 0)),
+    ("post", (2, -1), (2, 1)),
+    ("dot", (4, 0), (4, 0)),
+  ]
+
+  expect stretches_of(rows) == ["(0, 0) (6, 0) a b"]
+  expect meetings_of(rows) == ["crossing (2, 0) a b post", "touch (4, 0) a b [dot]"]
 }
 
 test "a coordinate beyond the limit is refused" {

@@ -10,6 +10,7 @@ type Style =
   | crowded    // A grid so small that most segments share points, or have no length.
   | roomy      // A grid on which most crossings are at fractions.
   | wiring     // Only level, vertical and diagonal segments, so that many overlap.
+  | one_line   // Segments that all lie on the same line.
   | fan        // Segments that pass through one of a few points that are off the grid.
   | stretched  // A small grid, spread over the whole range.
   | corners    // Ends within a few units of the range's corners, so crossings are very close.
@@ -21,6 +22,10 @@ fn draw_ends(style: Style, edit rng: random.Rng) -> ((Int, Int), (Int, Int)) {
       (x, y) = (rng.between(-3, 3), rng.between(-3, 3))
       (dx, dy, length) = (rng.between(-1, 1), rng.between(-1, 1), rng.below(7))
       ((x, y), (x + dx * length, y + dy * length))
+    }
+    :one_line => {
+      (a, b) = (rng.below(12), rng.below(12))
+      ((2 * a, -3 * a), (2 * b, -3 * b))
     }
     :fan => {
       (x, y) = (rng.between(-6, 6), rng.between(-6, 6))
@@ -59,8 +64,17 @@ fn meetings_of(segments: [Segment<Int>]) -> List<Text> {
   })
 }
 
+fn stretches_of(segments: [Segment<Int>]) -> List<Text> {
+  crossings.find(segments).stretches.map(stretch => {
+    expect stretch.segments.all(it => it.label == segments[it.index].label)
+    labels: List<Int> = stretch.segments.map(it => it.label)
+    "{stretch.start} {stretch.end} {labels}"
+  })
+}
+
 fn expect_same_as_model(segments: [Segment<Int>]) {
   expect meetings_of(segments) == model.meetings(segments)
+  expect stretches_of(segments) == model.stretches(segments)
 }
 
 test "the sweep finds what testing every pair finds" (seed: u32) {

@@ -87,3 +87,24 @@ pub fn meetings(segments: [Segment<Int>]) -> List<Text> {
     "{if crossed.has(spot) { "crossing" } else { "touch" }} {spot_text(spot)} {names.join(" ")}"
   })
 }
+
+// Describes each stretch by its ends and its labels. It cuts each segment wherever one of the
+// segments that overlap it starts or ends, and keeps the pieces that are shared.
+pub fn stretches(segments: [Segment<Int>]) -> List<Text> {
+  var pieces = Set<(Point, Point, List<Int>)>()
+  for a in segments {
+    var cuts = Set<Point>()
+    for b in segments {
+      if shared_by(a, b) is :stretch(first, last) { cuts.extend([first, last]) }
+    }
+
+    in_order = cuts.keys().sorted()
+    for i in 1..in_order.size {
+      (first, last) = (in_order[i - 1], in_order[i])
+      sharers = segments.filter(it => holds(it, spot_of(first)) and holds(it, spot_of(last)))
+      if sharers.size > 1 { pieces.add((first, last, sharers.map(it => it.label))) }
+    }
+  }
+
+  pieces.keys().sorted().map(((first, last, labels)) => "{first} {last} {labels}")
+}
