@@ -5,6 +5,7 @@ pub module
 import ./core/fraction
 import ./core/geometry { Span }
 import ./core/meetings
+import ./core/pairs
 import ./core/points
 import ./core/stretches
 import ./core/sweep { Stop }
@@ -16,6 +17,7 @@ pub type Coordinate = points.Coordinate
 pub type Point = points.Point
 pub type Fraction = fraction.Fraction
 pub type ExactPoint = points.ExactPoint
+pub type Contact = geometry.Contact
 pub type Kind = meetings.Kind
 
 // A segment includes both of its ends. They may be in either order, or be the same point.
@@ -46,6 +48,11 @@ fn checked_point(pair: (Int, Int)) -> Point {
   Point { x, y }
 }
 
+// Returns what two segments share, or none if they're apart.
+pub fn Segment.contact(self, other: Segment<Label>) -> Contact? {
+  geometry.contact(@span(), other.span())
+}
+
 fn Segment.span(self) -> Span { geometry.span_between(@start, @end) }
 
 // A segment at a meeting. `index` is its position in the input, which its label is borrowed from.
@@ -55,7 +62,8 @@ pub data Participant<Label> { index: Size, label: read Label, ends_here: Bool }
 // that holds the point, in the order of the input.
 pub data Meeting<Label> { point: ExactPoint, kind: Kind, segments: List<Participant<Label>> }
 
-// A segment in a stretch. `index` is its position in the input, which its label is borrowed from.
+// A segment in a stretch or a pair. `index` is its position in the input, which its label is
+// borrowed from.
 pub data Member<Label> { index: Size, label: read Label }
 
 // A part of a line that two or more segments share, for as long as it's the same ones. `start` is
@@ -82,6 +90,20 @@ pub fn find<Label>(segments: [Segment<Label>]) -> Report<Label> {
   })
 
   Report { meetings: found, stretches: shared }
+}
+
+// Two segments that meet. `first` is the one that's earlier in the input.
+pub data Pair<Label> { first: Member<Label>, second: Member<Label>, contact: Contact }
+
+// Finds each pair of segments that meet, ordered by their first index and then by their second.
+// A thousand segments through one point make half a million pairs, where `find` has one meeting.
+pub fn find_pairs<Label>(segments: [Segment<Label>]) -> List<Pair<Label>> {
+  pairs.meeting_pairs(segments.map(segment => segment.span())).map(((a, b)) => Pair {
+    first: member_at(a, segments),
+    second: member_at(b, segments),
+    contact: segments[a].contact(segments[b])
+      else panic("segments at the same stop share its point"),
+  })
 }
 
 fn member_at<Label>(index: Size, segments: [Segment<Label>]) -> Member<Label> {

@@ -10,6 +10,16 @@ pub type Contact =
   | touch(Point)           // They share one point, which is an end of one or both.
   | overlap(Point, Point)  // They share everything from the first point to the second.
 
+pub Contact is Shown {
+  fn text(self) -> Text {
+    match self {
+      :crossing(point) => "crossing at {point}"
+      :touch(point) => "touch at {point}"
+      :overlap(first, last) => "overlap from {first} to {last}"
+    }
+  }
+}
+
 pub fn span_between(a: Point, b: Point) -> Span { Span { start: min(a, b), end: max(a, b) } }
 
 pub fn Span.dx(self) -> Int { @end.x - @start.x }

@@ -103,6 +103,28 @@ test "what crosses or touches a stretch doesn't split it" {
   expect meetings_of(rows) == ["crossing (2, 0) a b post", "touch (4, 0) a b [dot]"]
 }
 
+test "each pair is listed once, with how those two meet" {
+  segments = segments_of([
+    ("a", (0, 0), (6, 0)),
+    ("post", (2, -1), (2, 1)),
+    ("far off", (7, 7), (8, 8)),
+    ("b", (1, 0), (9, 0)),
+    ("dot", (2, 0), (2, 0)),
+  ])
+
+  lines = crossings.find_pairs(segments)
+    .map(pair => { "{pair.first.label}, {pair.second.label}: {pair.contact}" })
+
+  expect lines == [
+    "a, post: crossing at (2, 0)",
+    "a, b: overlap from (1, 0) to (6, 0)",
+    "a, dot: touch at (2, 0)",
+    "post, b: crossing at (2, 0)",
+    "post, dot: touch at (2, 0)",
+    "b, dot: touch at (2, 0)",
+  ]
+}
+
 test "a coordinate beyond the limit is refused" {
   expect Segment.new(1, (-far, far), (far, -far)) succeeds
   expect Segment.new(1, (far + 1, 0), (0, 0)) fails OutOfRange { coordinate: 1_000_000_001 }

@@ -72,9 +72,17 @@ fn stretches_of(segments: [Segment<Int>]) -> List<Text> {
   })
 }
 
+fn pairs_of(segments: [Segment<Int>]) -> List<Text> {
+  crossings.find_pairs(segments).map(pair => {
+    expect [pair.first, pair.second].all(it => it.label == segments[it.index].label)
+    "{pair.first.label} {pair.second.label} {pair.contact}"
+  })
+}
+
 fn expect_same_as_model(segments: [Segment<Int>]) {
   expect meetings_of(segments) == model.meetings(segments)
   expect stretches_of(segments) == model.stretches(segments)
+  expect pairs_of(segments) == model.pairs(segments)
 }
 
 test "the sweep finds what testing every pair finds" (seed: u32) {

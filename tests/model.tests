@@ -108,3 +108,22 @@ pub fn stretches(segments: [Segment<Int>]) -> List<Text> {
 
   pieces.keys().sorted().map(((first, last, labels)) => "{first} {last} {labels}")
 }
+
+// Describes each pair that meets by its labels and by what the two share.
+pub fn pairs(segments: [Segment<Int>]) -> List<Text> {
+  var lines = List<Text>()
+  for i, a in segments {
+    for b in segments[i + 1..] {
+      how = match shared_by(a, b) {
+        :nothing_at_all => continue
+        :spot(spot) if ends_at(a, spot) or ends_at(b, spot) => "touch at {spot_text(spot)}"
+        :spot(spot) => "crossing at {spot_text(spot)}"
+        :stretch(first, last) => "overlap from {first} to {last}"
+      }
+
+      lines.push("{a.label} {b.label} {how}")
+    }
+  }
+
+  lines
+}
