@@ -116,3 +116,30 @@ test "it does so when the sweep line cuts several blocks' worth of segments" {
   for x in [5, 15, 40] { ends.push(((x, -1), (x, 400))) }
   expect_same_as_model(List.filled_by(ends.size, n => Segment.new(n, ends[n].0, ends[n].1)))
 }
+
+// All that `find` reports, in a form that doesn't depend on the segments' positions in the input.
+fn summary_of(segments: [Segment<Int>]) -> List<Text> {
+  report = crossings.find(segments)
+  meetings = report.meetings.map(meeting => {
+    names: List<(Int, Bool)> = meeting.segments.map(it => (it.label, it.ends_here))
+    "{meeting.kind} {meeting.point} {names.sorted()}"
+  })
+
+  meetings + report.stretches.map(stretch => {
+    labels: List<Int> = stretch.segments.map(it => it.label)
+    "{stretch.start} {stretch.end} {labels.sorted()}"
+  })
+}
+
+test "shuffling the segments and swapping their ends changes nothing" (seed: u32) {
+  var rng = random.new(seed)
+  for style in Style.all {
+    segments = draw(style, edit rng)
+    var shuffled = segments.map(it => {
+      if rng.chance(0.5) { Segment { ..it, start: it.end, end: it.start } } else { it }
+    })
+
+    rng.shuffle(edit shuffled)
+    expect summary_of(shuffled) == summary_of(segments)
+  }
+}
