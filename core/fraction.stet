@@ -1,7 +1,7 @@
 // Exact coordinates. A fraction is kept as a whole number and a proper part, because comparing two
 // plain numerators by cross-multiplying would take more than 128 bits.
 
-must only panic explicitly
+must not panic
 
 // An exact rational number. It's always in lowest terms, so `==` compares values.
 pub type Fraction { whole: Int, rest: Int, pub readonly denominator: Int }

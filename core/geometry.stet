@@ -1,6 +1,10 @@
 // How two segments meet.
 
-import ./points { ExactPoint, Point, Position }
+must not panic
+
+part geometry_proofs
+
+import ./points { ExactPoint, Point, Position, Rational }
 
 // A segment without its label. It starts at the end that the sweep reaches first.
 pub data Span { start: Point, end: Point } where start <= end
@@ -25,6 +29,21 @@ pub fn span_between(a: Point, b: Point) -> Span { Span { start: min(a, b), end: 
 pub fn Span.dx(self) -> Int { @end.x - @start.x }
 pub fn Span.dy(self) -> Int { @end.y - @start.y }
 
+// How far p is above the span's line, times a number that's positive unless the span has no length.
+pub spec fn Span.offset(self, p: Rational) -> Int {
+  (@end.x - @start.x) * (p.y - @start.y * p.scale)
+    - (@end.y - @start.y) * (p.x - @start.x * p.scale)
+}
+
+// What it means for a point to be on a segment: it's on the segment's line, and inside its box.
+pub spec fn Span.holds(self, p: Rational) -> Bool {
+  p.scale > 0
+    and @offset(p) == 0
+    and @start.x * p.scale <= p.x <= @end.x * p.scale
+    and (@start.y * p.scale <= p.y <= @end.y * p.scale
+      or @end.y * p.scale <= p.y <= @start.y * p.scale)
+}
+
 pub fn Span.has_end_at(self, position: Position) -> Bool {
   position.is_at(@start) or position.is_at(@end)
 }
@@ -37,6 +56,8 @@ fn Span.side(self, point: Point) -> Int {
 
 // Like `side`, for a position that may be between the grid's points.
 pub fn Span.side_of(self, position: Position) -> i128 {
+  claim result == @offset(position.value())
+
   i128(@side(position.floor)) * position.scale
     + (i128(@dx()) * position.y_rest - i128(@dy()) * position.x_rest)
 }
@@ -55,12 +76,18 @@ pub fn crosses(a: Span, b: Span) -> Bool { a.separates(b) and b.separates(a) }
 pub fn crossing_of(a: Span, b: Span) -> Position {
   require crosses(a, b)
 
+  claim a.holds(result.value()) and b.holds(result.value())
+
   // The crossing is `part / scale` of the way along a.
   part = b.side(a.start).abs()
   scale = a.turn_to(b).abs()
   (x, x_rest) = interpolate(a.start.x, a.end.x, part, scale)
   (y, y_rest) = interpolate(a.start.y, a.end.y, part, scale)
-  Position { floor: Point { x, y }, x_rest, y_rest, scale }
+  position = Position { floor: Point { x, y }, x_rest, y_rest, scale }
+
+  proof lines_meet_on_both(a, b)
+  prove position.value() == where_lines_meet(a, b)
+  position
 }
 
 // Returns the number that's `part / scale` of the way from `first` to `last`, as its floor and the
@@ -72,6 +99,9 @@ fn interpolate(
   scale: Int,
 ) -> (points.Coordinate, Int) {
   require 0 < part < scale
+
+  claim result.0 * scale + result.1 == first * scale + (last - first) * part
+  claim 0 <= result.1 < scale
 
   offset = i128(last - first) * part
   whole = offset.floor_div(scale)

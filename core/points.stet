@@ -1,8 +1,8 @@
 // The points that callers give, and the exact points where segments meet.
 
-must only panic explicitly
+must not panic
 
-import ./fraction { Fraction }
+import ./fraction { Fraction, sign_of }
 
 // At this bound the cross product of two segments fits in an Int, and the test of which side of a
 // segment a crossing is on fits in an i128.
@@ -25,28 +25,54 @@ pub ExactPoint is Shown {
   fn text(self) -> Text { "({@x}, {@y})" }
 }
 
+// For claims: any point with rational coordinates, as `(x / scale, y / scale)`. Its numbers have no
+// limit.
+pub spec data Rational { x: Int, y: Int, scale: Int }
+
+pub spec fn Rational.is_point(self, point: Point) -> Bool {
+  @x == point.x * @scale and @y == point.y * @scale
+}
+
+pub spec fn Rational.is_exact(self, point: ExactPoint) -> Bool {
+  @x * point.x.denominator == point.x.numerator() * @scale
+    and @y * point.y.denominator == point.y.numerator() * @scale
+}
+
 // The sweep's form of an exact point, at `(floor.x + x_rest / scale, floor.y + y_rest / scale)`.
 // Sharing one denominator keeps products small, and not reducing it saves time. So `==` can miss
 // that two positions are the same point: use `compare`.
 pub data Position { floor: Point, x_rest: Int, y_rest: Int, scale: Int }
   where 0 <= x_rest < scale, 0 <= y_rest < scale
 
+pub spec fn Position.value(self) -> Rational {
+  Rational { x: @floor.x * @scale + @x_rest, y: @floor.y * @scale + @y_rest, scale: @scale }
+}
+
 pub fn position_of(point: Point) -> Position {
   Position { floor: point, x_rest: 0, y_rest: 0, scale: 1 }
 }
 
 pub fn Position.is_at(self, point: Point) -> Bool {
+  claim result == @value().is_point(point)
+
   @x_rest == 0 and @y_rest == 0 and @floor == point
 }
 
 // Returns -1, 0 or 1 as this position is before, at or after the other, by x and then by y.
 pub fn Position.compare(self, other: Position) -> Int {
+  spec x_gap = @value().x * other.scale - other.value().x * @scale
+  spec y_gap = @value().y * other.scale - other.value().y * @scale
+
+  claim result == sign_of(if x_gap != 0 { x_gap } else { y_gap })
+
   by_x = fraction.compare_mixed(@floor.x, @x_rest, @scale, other.floor.x, other.x_rest, other.scale)
   if by_x != 0 { return by_x }
   fraction.compare_mixed(@floor.y, @y_rest, @scale, other.floor.y, other.y_rest, other.scale)
 }
 
 pub fn Position.exact(self) -> ExactPoint {
+  claim @value().is_exact(result)
+
   ExactPoint {
     x: fraction.mixed(@floor.x, @x_rest, @scale),
     y: fraction.mixed(@floor.y, @y_rest, @scale),
