@@ -24,7 +24,19 @@ pub Contact is Shown {
   }
 }
 
-pub fn span_between(a: Point, b: Point) -> Span { Span { start: min(a, b), end: max(a, b) } }
+internal spec fn Contact.holds(self, p: Rational) -> Bool {
+  match self {
+    :crossing(point) => p.scale > 0 and p.is_exact(point)
+    :touch(point) => p.scale > 0 and p.is_point(point)
+    :overlap(first, last) => first < last and Span { start: first, end: last }.holds(p)
+  }
+}
+
+pub fn span_between(a: Point, b: Point) -> Span {
+  claim (result.start == a and result.end == b) or (result.start == b and result.end == a)
+
+  Span { start: min(a, b), end: max(a, b) }
+}
 
 pub fn Span.dx(self) -> Int { @end.x - @start.x }
 pub fn Span.dy(self) -> Int { @end.y - @start.y }
@@ -110,6 +122,9 @@ fn interpolate(
 
 // Returns what two spans share, or none if they're apart.
 pub fn contact(a: Span, b: Span) -> Contact? {
+  claim if result is some(:touch(point)) { [a.start, a.end, b.start, b.end].has(point) }
+  claim if result is some(:overlap(first, last)) { first < last }
+
   (a_start, a_end) = (b.side(a.start).sign(), b.side(a.end).sign())
   (b_start, b_end) = (a.side(b.start).sign(), a.side(b.end).sign())
 
@@ -125,4 +140,32 @@ pub fn contact(a: Span, b: Span) -> Contact? {
 fn collinear_contact(a: Span, b: Span) -> Contact? {
   (first, last) = (max(a.start, b.start), min(a.end, b.end))
   if first < last { :overlap(first, last) } else if first == last { :touch(first) } else { none }
+}
+
+// A contact has every point that's on both spans, and no other.
+pub proof fn contact_is_what_is_shared(a: Span, b: Span, p: Rational) {
+  claim (a.holds(p) and b.holds(p)) == (contact(a, b) is some(shared) and shared.holds(p))
+
+  sides_differ_by_turn(a, b)
+  if are_collinear(a, b) {
+    collinear_spans_share(a, b, p)
+  } else if straddle(a, b) {
+    straddling_spans_share(a, b, p)
+    straddling_contact(a, b, p)
+  } else {
+    if a.holds(p) and b.holds(p) {
+      reaches_line(a, b, p)
+      reaches_line(b, a, p)
+    }
+  }
+}
+
+// Spans that cross share no end of either.
+pub proof fn crossing_is_at_no_end(a: Span, b: Span, p: Rational) {
+  require a.holds(p), b.holds(p), contact(a, b) is some(:crossing(_))
+
+  claim not (p.is_point(a.start) or p.is_point(a.end) or p.is_point(b.start) or p.is_point(b.end))
+
+  offset_of_ends(a, b, p)
+  offset_of_ends(b, a, p)
 }

@@ -55,3 +55,259 @@ proof fn lines_meet_on_both(a: Span, b: Span) {
   mix_is_held(a, b.side(a.end).abs(), b.side(a.start).abs())
   mix_is_held(b, a.side(b.end).abs(), a.side(b.start).abs())
 }
+
+spec fn is_same(p: Rational, q: Rational) -> Bool {
+  p.scale > 0 and q.scale > 0 and p.x * q.scale == q.x * p.scale and p.y * q.scale == q.y * p.scale
+}
+
+proof fn same_is_held(span: Span, p: Rational, q: Rational) {
+  require is_same(p, q), span.holds(q)
+
+  claim span.holds(p)
+
+  prove span.offset(p) * q.scale == span.offset(q) * p.scale
+
+  same_order(p.x, p.scale, q.x, q.scale, span.start.x)
+  same_order(p.x, p.scale, q.x, q.scale, span.end.x)
+  same_order(p.y, p.scale, q.y, q.scale, span.start.y)
+  same_order(p.y, p.scale, q.y, q.scale, span.end.y)
+}
+
+// Equal fractions compare alike with a whole number.
+proof fn same_order(m: Int, m_scale: Int, n: Int, n_scale: Int, whole: Int) {
+  require m_scale > 0, n_scale > 0, m * n_scale == n * m_scale
+
+  claim (m <= whole * m_scale) == (n <= whole * n_scale)
+  claim (m >= whole * m_scale) == (n >= whole * n_scale)
+
+  prove (m - whole * m_scale) * n_scale == (n - whole * n_scale) * m_scale
+}
+
+// A span that has a point on another's line doesn't have both ends on one side of it.
+proof fn reaches_line(span: Span, other: Span, p: Rational) {
+  require span.holds(p), other.offset(p) == 0
+
+  claim not (other.side(span.start) > 0 and other.side(span.end) > 0)
+  claim not (other.side(span.start) < 0 and other.side(span.end) < 0)
+
+  offset_is_mixed(span, other, p)
+  spec done = span.progress(p)
+  mean_keeps_sign(
+    span.extent() * p.scale - done,
+    other.side(span.start),
+    done,
+    other.side(span.end),
+  )
+}
+
+proof fn mean_keeps_sign(m_weight: Int, m: Int, n_weight: Int, n: Int) {
+  require m_weight >= 0, n_weight >= 0, m_weight + n_weight > 0
+
+  claim if m > 0 and n > 0 { m_weight * m + n_weight * n > 0 }
+  claim if m < 0 and n < 0 { m_weight * m + n_weight * n < 0 }
+}
+
+// A span's extent in x, or in y if it's vertical, and how much of that is before p.
+spec fn Span.extent(self) -> Int {
+  if @dx() > 0 { @dx() } else if @dy() > 0 { @dy() } else { 1 }
+}
+
+spec fn Span.progress(self, p: Rational) -> Int {
+  if @dx() > 0 { p.x - @start.x * p.scale } else { p.y - @start.y * p.scale }
+}
+
+proof fn held_is_mix(span: Span, p: Rational) {
+  require span.holds(p)
+
+  spec done = span.progress(p)
+  spec left = span.extent() * p.scale - done
+
+  claim done >= 0 and left >= 0 and span.extent() > 0
+  claim span.extent() * p.x == left * span.start.x + done * span.end.x
+  claim span.extent() * p.y == left * span.start.y + done * span.end.y
+}
+
+proof fn offset_is_mixed(span: Span, other: Span, p: Rational) {
+  require span.holds(p)
+
+  spec done = span.progress(p)
+  spec left = span.extent() * p.scale - done
+
+  claim done >= 0 and left >= 0 and done + left > 0 and span.extent() > 0
+  claim span.extent() * other.offset(p)
+    == left * other.side(span.start) + done * other.side(span.end)
+
+  held_is_mix(span, p)
+  offset_of_mix(span, other, p, span.extent(), left, done)
+}
+
+proof fn offset_of_mix(span: Span, other: Span, p: Rational, factor: Int, left: Int, done: Int) {
+  require factor * p.scale == left + done
+  require factor * p.x == left * span.start.x + done * span.end.x
+  require factor * p.y == left * span.start.y + done * span.end.y
+
+  claim factor * other.offset(p) == left * other.side(span.start) + done * other.side(span.end)
+}
+
+// Lines that aren't parallel have only one point in common.
+proof fn lines_meet_once(a: Span, b: Span, p: Rational, q: Rational) {
+  require a.turn_to(b) != 0, p.scale > 0, q.scale > 0
+  require a.offset(p) == 0, b.offset(p) == 0, a.offset(q) == 0, b.offset(q) == 0
+
+  claim is_same(p, q)
+
+  spec x_gap = p.x * q.scale - q.x * p.scale
+  spec y_gap = p.y * q.scale - q.y * p.scale
+  prove a.dx() * y_gap - a.dy() * x_gap == a.offset(p) * q.scale - a.offset(q) * p.scale
+  prove b.dx() * y_gap - b.dy() * x_gap == b.offset(p) * q.scale - b.offset(q) * p.scale
+  only_zero_solves(a.dx(), a.dy(), b.dx(), b.dy(), x_gap, y_gap)
+}
+
+proof fn only_zero_solves(ax: Int, ay: Int, bx: Int, by: Int, x: Int, y: Int) {
+  require ax * by - ay * bx != 0, ax * y - ay * x == 0, bx * y - by * x == 0
+
+  claim x == 0 and y == 0
+
+  prove (ax * by - ay * bx) * x == bx * (ax * y - ay * x) - ax * (bx * y - by * x)
+  prove (ax * by - ay * bx) * y == by * (ax * y - ay * x) - ay * (bx * y - by * x)
+}
+
+proof fn straddling_spans_share(a: Span, b: Span, p: Rational) {
+  require straddle(a, b)
+
+  claim (a.holds(p) and b.holds(p)) == is_same(p, where_lines_meet(a, b))
+
+  lines_meet_on_both(a, b)
+  if a.holds(p) and b.holds(p) { lines_meet_once(a, b, p, where_lines_meet(a, b)) }
+  if is_same(p, where_lines_meet(a, b)) {
+    same_is_held(a, p, where_lines_meet(a, b))
+    same_is_held(b, p, where_lines_meet(a, b))
+  }
+}
+
+// Fractions that equal a third equal each other.
+proof fn same_ratio(m: Int, m_scale: Int, n: Int, n_scale: Int, k: Int, k_scale: Int) {
+  require n_scale > 0, k_scale > 0, n * k_scale == k * n_scale
+
+  claim (m * n_scale == n * m_scale) == (m * k_scale == k * m_scale)
+
+  prove (m * n_scale - n * m_scale) * k_scale == (m * k_scale - k * m_scale) * n_scale
+}
+
+proof fn same_as_point(p: Rational, q: Rational, point: Point) {
+  require q.scale > 0, q.is_point(point)
+
+  claim is_same(p, q) == (p.scale > 0 and p.is_point(point))
+
+  same_ratio(p.x, p.scale, q.x, q.scale, point.x, 1)
+  same_ratio(p.y, p.scale, q.y, q.scale, point.y, 1)
+}
+
+proof fn same_as_exact(p: Rational, q: Rational, point: ExactPoint) {
+  require q.scale > 0, q.is_exact(point)
+
+  claim is_same(p, q) == (p.scale > 0 and p.is_exact(point))
+
+  same_ratio(p.x, p.scale, q.x, q.scale, point.x.numerator(), point.x.denominator)
+  same_ratio(p.y, p.scale, q.y, q.scale, point.y.numerator(), point.y.denominator)
+}
+
+proof fn straddling_contact(a: Span, b: Span, p: Rational) {
+  require straddle(a, b)
+
+  claim contact(a, b) is some(shared) and shared.holds(p) == is_same(p, where_lines_meet(a, b))
+
+  spec q = where_lines_meet(a, b)
+  lines_meet_on_both(a, b)
+  if b.side(a.start) == 0 {
+    same_as_point(p, q, a.start)
+  } else if b.side(a.end) == 0 {
+    same_as_point(p, q, a.end)
+  } else if a.side(b.start) == 0 {
+    same_as_point(p, q, b.start)
+  } else if a.side(b.end) == 0 {
+    same_as_point(p, q, b.end)
+  } else {
+    prove crossing_of(a, b).value() == q
+    same_as_exact(p, q, crossing_of(a, b).exact())
+  }
+}
+
+spec fn are_collinear(a: Span, b: Span) -> Bool {
+  b.side(a.start) == 0 and b.side(a.end) == 0 and a.side(b.start) == 0 and a.side(b.end) == 0
+}
+
+// Whether p is neither before `first` nor after `last`, by x and then by y.
+spec fn is_between(first: Point, p: Rational, last: Point) -> Bool {
+  p.scale > 0
+    and (first.x * p.scale < p.x or (first.x * p.scale == p.x and first.y * p.scale <= p.y))
+    and (p.x < last.x * p.scale or (p.x == last.x * p.scale and p.y <= last.y * p.scale))
+}
+
+proof fn held_is_between(span: Span, p: Rational) {
+  claim span.holds(p) == (span.offset(p) == 0 and is_between(span.start, p, span.end))
+}
+
+proof fn between_both(a: Span, b: Span, p: Rational) {
+  spec first = max(a.start, b.start)
+  spec last = min(a.end, b.end)
+
+  claim (is_between(a.start, p, a.end) and is_between(b.start, p, b.end))
+    == is_between(first, p, last)
+  claim if is_between(first, p, last) { first <= last }
+}
+
+// If a part's ends are on a span's line, then so is every point of the part's line, and the
+// reverse.
+proof fn same_line(span: Span, part: Span, p: Rational) {
+  require span.start < span.end, part.start < part.end
+  require span.side(part.start) == 0, span.side(part.end) == 0
+
+  claim (span.offset(p) == 0) == (part.offset(p) == 0)
+
+  prove span.turn_to(part) == 0
+  prove span.offset(p) * part.dx() - part.offset(p) * span.dx()
+    == span.side(part.start) * p.scale * part.dx()
+      + span.turn_to(part) * (p.x - part.start.x * p.scale)
+  prove span.offset(p) * part.dy() - part.offset(p) * span.dy()
+    == span.side(part.start) * p.scale * part.dy()
+      + span.turn_to(part) * (p.y - part.start.y * p.scale)
+}
+
+proof fn point_on_line(span: Span, point: Point, p: Rational) {
+  require span.side(point) == 0, p.is_point(point)
+
+  claim span.offset(p) == 0
+}
+
+proof fn collinear_spans_share(a: Span, b: Span, p: Rational) {
+  require are_collinear(a, b)
+
+  claim (a.holds(p) and b.holds(p)) == (collinear_contact(a, b) is some(shared) and shared.holds(p))
+
+  spec first = max(a.start, b.start)
+  spec last = min(a.end, b.end)
+  held_is_between(a, p)
+  held_is_between(b, p)
+  between_both(a, b, p)
+  prove a.side(first) == 0 and a.side(last) == 0 and b.side(first) == 0 and b.side(last) == 0
+  if first < last {
+    spec part = Span { start: first, end: last }
+    held_is_between(part, p)
+    same_line(a, part, p)
+    same_line(b, part, p)
+  } else if first == last and p.is_point(first) {
+    point_on_line(a, first, p)
+    point_on_line(b, first, p)
+  }
+}
+
+proof fn offset_of_ends(span: Span, other: Span, p: Rational) {
+  require p.scale > 0, other.offset(p) == 0
+
+  claim if p.is_point(span.start) { other.side(span.start) == 0 }
+  claim if p.is_point(span.end) { other.side(span.end) == 0 }
+
+  prove if p.is_point(span.start) { other.offset(p) == other.side(span.start) * p.scale }
+  prove if p.is_point(span.end) { other.offset(p) == other.side(span.end) * p.scale }
+}
