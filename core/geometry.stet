@@ -9,6 +9,9 @@ import ./points { ExactPoint, Point, Position, Rational }
 // A segment without its label. It starts at the end that the sweep reaches first.
 pub data Span { start: Point, end: Point } where start <= end
 
+// A span, and where its segment is in the caller's list.
+pub data Strand { span: Span, index: Size }
+
 pub type Contact =
   | crossing(ExactPoint)   // They share one point, which is an end of neither.
   | touch(Point)           // They share one point, which is an end of one or both.
@@ -168,4 +171,51 @@ pub proof fn crossing_is_at_no_end(a: Span, b: Span, p: Rational) {
 
   offset_of_ends(a, b, p)
   offset_of_ends(b, a, p)
+}
+
+pub spec fn look_crossed(a: Span, b: Span, position: Position) -> Bool {
+  a.turn_to(b) != 0 and not a.has_end_at(position) and not b.has_end_at(position)
+}
+
+pub spec fn look_overlapped(a: Span, b: Span, position: Position) -> Bool {
+  starts = position.is_at(a.start) or position.is_at(b.start)
+  ends = position.is_at(a.end) or position.is_at(b.end)
+  a.turn_to(b) == 0 and not (starts and ends)
+}
+
+// How two spans meet can be told at any one position that's on both.
+pub proof fn contact_seen_at(a: Span, b: Span, position: Position) {
+  require a.holds(position.value()), b.holds(position.value())
+
+  claim (contact(a, b) is some(:crossing(_))) == look_crossed(a, b, position)
+  claim (contact(a, b) is some(:overlap(_, _))) == look_overlapped(a, b, position)
+  claim contact(a, b) is not none
+
+  spec p = position.value()
+  contact_is_what_is_shared(a, b, p)
+  sides_differ_by_turn(a, b)
+  if a.turn_to(b) == 0 {
+    prove are_collinear(a, b)
+    held_is_between(a, p)
+    held_is_between(b, p)
+    joint_is_one_point(a, b, p)
+  } else if contact(a, b) is some(:crossing(_)) {
+    crossing_is_at_no_end(a, b, p)
+  }
+}
+
+// Spans that are parallel to one that has some length are parallel to each other.
+pub proof fn parallel_to_same(base: Span, a: Span, b: Span) {
+  require base.start != base.end
+
+  claim if base.turn_to(a) == 0 and base.turn_to(b) == 0 { a.turn_to(b) == 0 }
+
+  prove a.turn_to(b) * base.dx() == base.turn_to(b) * a.dx() - base.turn_to(a) * b.dx()
+  prove a.turn_to(b) * base.dy() == base.turn_to(b) * a.dy() - base.turn_to(a) * b.dy()
+}
+
+pub proof fn held_by_no_length(span: Span, position: Position) {
+  require span.holds(position.value())
+
+  claim if span.start == span.end { position.is_at(span.start) }
 }

@@ -311,3 +311,10 @@ proof fn offset_of_ends(span: Span, other: Span, p: Rational) {
   prove if p.is_point(span.start) { other.offset(p) == other.side(span.start) * p.scale }
   prove if p.is_point(span.end) { other.offset(p) == other.side(span.end) * p.scale }
 }
+
+proof fn joint_is_one_point(a: Span, b: Span, p: Rational) {
+  require is_between(a.start, p, a.end), is_between(b.start, p, b.end)
+
+  claim (max(a.start, b.start) >= min(a.end, b.end))
+    == ((p.is_point(a.start) or p.is_point(b.start)) and (p.is_point(a.end) or p.is_point(b.end)))
+}

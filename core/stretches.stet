@@ -1,7 +1,8 @@
 // Gathers the stretches that segments share, as the sweep passes their ends.
 
+import ./geometry { Strand }
 import ./points { Point }
-import ./sweep { Stop, Strand }
+import ./sweep { Stop }
 
 // The segments at `indexes` all run from `start` to `end`, and no other runs along any part of it.
 pub data Shared { start: Point, end: Point, indexes: List<Size> }

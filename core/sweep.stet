@@ -4,11 +4,8 @@
 // vertical segment's lower end first and then climbs it, and such segments need no special case.
 
 import ./block_list { BlockList }
-import ./geometry { Span }
+import ./geometry { Span, Strand }
 import ./points { Position }
-
-// A span, and where its segment is in the caller's list.
-pub data Strand { span: Span, index: Size }
 
 // A point where some strand starts or ends, or where two cross.
 pub type Stop {
