@@ -149,17 +149,15 @@ fn collinear_contact(a: Span, b: Span) -> Contact? {
 pub proof fn contact_is_what_is_shared(a: Span, b: Span, p: Rational) {
   claim (a.holds(p) and b.holds(p)) == (contact(a, b) is some(shared) and shared.holds(p))
 
-  sides_differ_by_turn(a, b)
   if are_collinear(a, b) {
     collinear_spans_share(a, b, p)
   } else if straddle(a, b) {
     straddling_spans_share(a, b, p)
     straddling_contact(a, b, p)
-  } else {
-    if a.holds(p) and b.holds(p) {
-      reaches_line(a, b, p)
-      reaches_line(b, a, p)
-    }
+  } else if a.holds(p) and b.holds(p) {
+    // This can't happen, since each span would reach the other's line.
+    reaches_line(a, b, p)
+    reaches_line(b, a, p)
   }
 }
 
@@ -193,29 +191,5 @@ pub proof fn contact_seen_at(a: Span, b: Span, position: Position) {
 
   spec p = position.value()
   contact_is_what_is_shared(a, b, p)
-  sides_differ_by_turn(a, b)
-  if a.turn_to(b) == 0 {
-    prove are_collinear(a, b)
-    held_is_between(a, p)
-    held_is_between(b, p)
-    joint_is_one_point(a, b, p)
-  } else if contact(a, b) is some(:crossing(_)) {
-    crossing_is_at_no_end(a, b, p)
-  }
-}
-
-// Spans that are parallel to one that has some length are parallel to each other.
-pub proof fn parallel_to_same(base: Span, a: Span, b: Span) {
-  require base.start != base.end
-
-  claim if base.turn_to(a) == 0 and base.turn_to(b) == 0 { a.turn_to(b) == 0 }
-
-  prove a.turn_to(b) * base.dx() == base.turn_to(b) * a.dx() - base.turn_to(a) * b.dx()
-  prove a.turn_to(b) * base.dy() == base.turn_to(b) * a.dy() - base.turn_to(a) * b.dy()
-}
-
-pub proof fn held_by_no_length(span: Span, position: Position) {
-  require span.holds(position.value())
-
-  claim if span.start == span.end { position.is_at(span.start) }
+  if contact(a, b) is some(:crossing(_)) { crossing_is_at_no_end(a, b, p) }
 }

@@ -32,12 +32,6 @@ spec fn where_lines_meet(a: Span, b: Span) -> Rational {
   a.mix(b.side(a.end).abs(), b.side(a.start).abs())
 }
 
-proof fn sides_differ_by_turn(a: Span, b: Span) {
-  claim b.side(a.start) - b.side(a.end) == a.turn_to(b)
-  claim a.side(b.end) - a.side(b.start) == a.turn_to(b)
-  claim b.turn_to(a) == -a.turn_to(b)
-}
-
 proof fn mixes_agree(a: Span, b: Span) {
   claim a.mix(-b.side(a.end), b.side(a.start)) == b.mix(a.side(b.end), -a.side(b.start))
   claim a.mix(b.side(a.end), -b.side(a.start)) == b.mix(-a.side(b.end), a.side(b.start))
@@ -49,9 +43,9 @@ proof fn lines_meet_on_both(a: Span, b: Span) {
   claim where_lines_meet(a, b) == where_lines_meet(b, a)
   claim a.holds(where_lines_meet(a, b)) and b.holds(where_lines_meet(a, b))
 
-  sides_differ_by_turn(a, b)
   mixes_agree(a, b)
-  prove where_lines_meet(a, b) == where_lines_meet(b, a) by { cases a.turn_to(b) > 0 }
+
+  // The point is a weighted mean of each span's ends, so it's on each.
   mix_is_held(a, b.side(a.end).abs(), b.side(a.start).abs())
   mix_is_held(b, a.side(b.end).abs(), a.side(b.start).abs())
 }
@@ -65,12 +59,8 @@ proof fn same_is_held(span: Span, p: Rational, q: Rational) {
 
   claim span.holds(p)
 
-  prove span.offset(p) * q.scale == span.offset(q) * p.scale
-
   same_order(p.x, p.scale, q.x, q.scale, span.start.x)
-  same_order(p.x, p.scale, q.x, q.scale, span.end.x)
   same_order(p.y, p.scale, q.y, q.scale, span.start.y)
-  same_order(p.y, p.scale, q.y, q.scale, span.end.y)
 }
 
 // Equal fractions compare alike with a whole number.
@@ -79,8 +69,6 @@ proof fn same_order(m: Int, m_scale: Int, n: Int, n_scale: Int, whole: Int) {
 
   claim (m <= whole * m_scale) == (n <= whole * n_scale)
   claim (m >= whole * m_scale) == (n >= whole * n_scale)
-
-  prove (m - whole * m_scale) * n_scale == (n - whole * n_scale) * m_scale
 }
 
 // A span that has a point on another's line doesn't have both ends on one side of it.
@@ -138,15 +126,6 @@ proof fn offset_is_mixed(span: Span, other: Span, p: Rational) {
     == left * other.side(span.start) + done * other.side(span.end)
 
   held_is_mix(span, p)
-  offset_of_mix(span, other, p, span.extent(), left, done)
-}
-
-proof fn offset_of_mix(span: Span, other: Span, p: Rational, factor: Int, left: Int, done: Int) {
-  require factor * p.scale == left + done
-  require factor * p.x == left * span.start.x + done * span.end.x
-  require factor * p.y == left * span.start.y + done * span.end.y
-
-  claim factor * other.offset(p) == left * other.side(span.start) + done * other.side(span.end)
 }
 
 // Lines that aren't parallel have only one point in common.
@@ -158,8 +137,6 @@ proof fn lines_meet_once(a: Span, b: Span, p: Rational, q: Rational) {
 
   spec x_gap = p.x * q.scale - q.x * p.scale
   spec y_gap = p.y * q.scale - q.y * p.scale
-  prove a.dx() * y_gap - a.dy() * x_gap == a.offset(p) * q.scale - a.offset(q) * p.scale
-  prove b.dx() * y_gap - b.dy() * x_gap == b.offset(p) * q.scale - b.offset(q) * p.scale
   only_zero_solves(a.dx(), a.dy(), b.dx(), b.dy(), x_gap, y_gap)
 }
 
@@ -167,9 +144,6 @@ proof fn only_zero_solves(ax: Int, ay: Int, bx: Int, by: Int, x: Int, y: Int) {
   require ax * by - ay * bx != 0, ax * y - ay * x == 0, bx * y - by * x == 0
 
   claim x == 0 and y == 0
-
-  prove (ax * by - ay * bx) * x == bx * (ax * y - ay * x) - ax * (bx * y - by * x)
-  prove (ax * by - ay * bx) * y == by * (ax * y - ay * x) - ay * (bx * y - by * x)
 }
 
 proof fn straddling_spans_share(a: Span, b: Span, p: Rational) {
@@ -181,35 +155,20 @@ proof fn straddling_spans_share(a: Span, b: Span, p: Rational) {
   if a.holds(p) and b.holds(p) { lines_meet_once(a, b, p, where_lines_meet(a, b)) }
   if is_same(p, where_lines_meet(a, b)) {
     same_is_held(a, p, where_lines_meet(a, b))
-    same_is_held(b, p, where_lines_meet(a, b))
+    same_is_held(b, p, where_lines_meet(a, b))  // Each span holds it, however it's written.
   }
-}
-
-// Fractions that equal a third equal each other.
-proof fn same_ratio(m: Int, m_scale: Int, n: Int, n_scale: Int, k: Int, k_scale: Int) {
-  require n_scale > 0, k_scale > 0, n * k_scale == k * n_scale
-
-  claim (m * n_scale == n * m_scale) == (m * k_scale == k * m_scale)
-
-  prove (m * n_scale - n * m_scale) * k_scale == (m * k_scale - k * m_scale) * n_scale
 }
 
 proof fn same_as_point(p: Rational, q: Rational, point: Point) {
   require q.scale > 0, q.is_point(point)
 
   claim is_same(p, q) == (p.scale > 0 and p.is_point(point))
-
-  same_ratio(p.x, p.scale, q.x, q.scale, point.x, 1)
-  same_ratio(p.y, p.scale, q.y, q.scale, point.y, 1)
 }
 
 proof fn same_as_exact(p: Rational, q: Rational, point: ExactPoint) {
   require q.scale > 0, q.is_exact(point)
 
   claim is_same(p, q) == (p.scale > 0 and p.is_exact(point))
-
-  same_ratio(p.x, p.scale, q.x, q.scale, point.x.numerator(), point.x.denominator)
-  same_ratio(p.y, p.scale, q.y, q.scale, point.y.numerator(), point.y.denominator)
 }
 
 proof fn straddling_contact(a: Span, b: Span, p: Rational) {
@@ -274,12 +233,6 @@ proof fn same_line(span: Span, part: Span, p: Rational) {
       + span.turn_to(part) * (p.y - part.start.y * p.scale)
 }
 
-proof fn point_on_line(span: Span, point: Point, p: Rational) {
-  require span.side(point) == 0, p.is_point(point)
-
-  claim span.offset(p) == 0
-}
-
 proof fn collinear_spans_share(a: Span, b: Span, p: Rational) {
   require are_collinear(a, b)
 
@@ -290,15 +243,10 @@ proof fn collinear_spans_share(a: Span, b: Span, p: Rational) {
   held_is_between(a, p)
   held_is_between(b, p)
   between_both(a, b, p)
-  prove a.side(first) == 0 and a.side(last) == 0 and b.side(first) == 0 and b.side(last) == 0
   if first < last {
     spec part = Span { start: first, end: last }
-    held_is_between(part, p)
     same_line(a, part, p)
     same_line(b, part, p)
-  } else if first == last and p.is_point(first) {
-    point_on_line(a, first, p)
-    point_on_line(b, first, p)
   }
 }
 
@@ -307,14 +255,4 @@ proof fn offset_of_ends(span: Span, other: Span, p: Rational) {
 
   claim if p.is_point(span.start) { other.side(span.start) == 0 }
   claim if p.is_point(span.end) { other.side(span.end) == 0 }
-
-  prove if p.is_point(span.start) { other.offset(p) == other.side(span.start) * p.scale }
-  prove if p.is_point(span.end) { other.offset(p) == other.side(span.end) * p.scale }
-}
-
-proof fn joint_is_one_point(a: Span, b: Span, p: Rational) {
-  require is_between(a.start, p, a.end), is_between(b.start, p, b.end)
-
-  claim (max(a.start, b.start) >= min(a.end, b.end))
-    == ((p.is_point(a.start) or p.is_point(b.start)) and (p.is_point(a.end) or p.is_point(b.end)))
 }

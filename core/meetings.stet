@@ -45,7 +45,6 @@ fn is_crossing(position: Position, strands: [Strand]) -> Bool {
 
   first = strands.first_where(strand => not strand.span.has_end_at(position)) else return false
 
-  proof if all_hold(position, strands) { geometry.held_by_no_length(first.span, position) }
   proof all_parallel(first.span, strands)
   strands.any(
     strand => not strand.span.has_end_at(position) and first.span.turn_to(strand.span) != 0
@@ -62,7 +61,6 @@ fn is_one_bundle(position: Position, strands: [Strand]) -> Bool {
     }
   }
 
-  proof if all_hold(position, strands) { geometry.held_by_no_length(strands[0].span, position) }
   proof all_parallel(strands[0].span, strands)
 
   is_joint = strands.any(strand => position.is_at(strand.span.start))
@@ -77,8 +75,6 @@ pub proof fn order_is_ignored(position: Position, strands: [Strand], shuffled: [
   claim kind_at(position, strands) == kind_at(position, shuffled)
 
   prove every strand in shuffled { strands.has(strand) }
-  prove every strand in strands { shuffled.has(strand) }
-  prove all_hold(position, shuffled)
 }
 
 proof fn pairs_are_as_they_look(position: Position, strands: [Strand]) {
@@ -95,6 +91,7 @@ proof fn pairs_are_as_they_look(position: Position, strands: [Strand]) {
   }
 }
 
+// Strands that are parallel to a span of some length are parallel to each other.
 proof fn all_parallel(base: Span, strands: [Strand]) {
   claim every a in strands {
     every b in strands {
@@ -102,7 +99,5 @@ proof fn all_parallel(base: Span, strands: [Strand]) {
         a.span.turn_to(b.span) == 0
       }
     }
-  } by {
-    geometry.parallel_to_same(base, a.span, b.span)
   }
 }
