@@ -54,6 +54,14 @@ test "many segments through one point make one meeting" {
   expect meetings_of(rows) == ["crossing (1/2, 1/2) a b c d"]
 }
 
+test "a meeting's coordinates can be read as numbers" {
+  segments = segments_of([("a", (0, 0), (-6, -2)), ("b", (-4, 5), (-4, -5))])
+  point = crossings.find(segments).meetings[0].point
+  expect point.x.to_int() == -4 and point.x.compare(point.y) == -1 and point.x != point.y
+  expect point.y.numerator() == -4 and point.y.denominator == 3 and point.y.floor() == -2
+  expect segments[0].contact(segments[1]) == :crossing(point)
+}
+
 test "a crossing stays one when other segments end on it" {
   rows: List<Row> = [
     ("stub", (2, 2), (2, 9)),
