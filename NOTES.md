@@ -13,3 +13,7 @@
 4. A crossing, a touch and a shared stretch are never taken for one another.
 5. Shuffling the segments, or swapping a segment's ends, never changes where they meet or how.
 6. It's a sweep: the time grows with the segments and with what's reported, and not with the number of pairs that could be tested.
+
+## Other rules
+- Equal labels and repeated segments are allowed. Segments are told apart by their index, so two copies of one segment overlap.
+- A `Point` that's built directly with a coordinate out of range panics. `Segment.new` fails instead.
