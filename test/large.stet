@@ -32,6 +32,10 @@ fn check(drawing: Str, segments: [Segment<Int>], expected: Counts) {
   })
 }
 
+fn check_pairs(segments: [Segment<Int>], expected: Int) {
+  timed("  as pairs", () => crossings.find_pairs(segments).size == expected)
+}
+
 // Returns `count` segments in a random order.
 fn draw(count: Size, ends: fn(Int) -> ((Int, Int), (Int, Int))) -> List<Segment<Int>> {
   var rng = random.new(1)
@@ -60,14 +64,18 @@ fn main() {
   streets = draw(980_000, street)
   check("a street map", streets, Counts { meetings: 490_000, names: 2 * 980_000 - 2 * 700 })
 
+  // Four streets meet at an inner junction, three on the west and south edges, and two at (0, 0).
+  check_pairs(streets, 699 * 699 * 6 + 2 * 699 * 3 + 1)
+
   // Their boxes all overlap, and the sweep line cuts all of them at once.
   parallel =
     draw(million, i => ((i * 7919 % million, i * 7919 % million + i), (far / 2, far / 2 + i)))
   check("a million long diagonals that never meet", parallel, Counts {})
+  check_pairs(parallel, 0)
 
   mesh = draw(2000, mesh_wire)
   check("a million crossings", mesh, Counts { meetings: million, names: 2 * million })
-  timed("the same, as pairs", () => crossings.find_pairs(mesh).size == million)
+  check_pairs(mesh, million)
 
   star = draw(million, i => ((-far, i), (far - 1, 1 - i)))
   check("a million segments through one point", star, Counts { meetings: 1, names: million })
@@ -78,4 +86,5 @@ fn main() {
   shingles = draw(million, i => ((0, 2 * i), (0, 2 * i + 3)))
   counts = Counts { stretches: million - 1, names: 2 * (million - 1) }
   check("a million vertical segments that overlap in turn", shingles, counts)
+  check_pairs(shingles, million - 1)
 }
