@@ -49,11 +49,15 @@ fn draw_coordinate(style: Style, edit rng: random.Rng) -> Int {
 }
 
 // Each segment's label is its index.
-fn draw(style: Style, edit rng: random.Rng) -> List<Segment<Int>> {
-  List.filled_by(rng.below(20), label => {
+fn draw_many(count: Size, style: Style, edit rng: random.Rng) -> List<Segment<Int>> {
+  List.filled_by(count, label => {
     (start, end) = draw_ends(style, edit rng)
     Segment.new(label, start, end)
   })
+}
+
+fn draw(style: Style, edit rng: random.Rng) -> List<Segment<Int>> {
+  draw_many(rng.below(20), style, edit rng)
 }
 
 fn meetings_of(segments: [Segment<Int>]) -> List<Text> {
@@ -115,6 +119,24 @@ test "it does so when the sweep line cuts several blocks' worth of segments" {
   for i in 0..150 { ends.push(((40, i), (41, 149 - i))) }
   for x in [5, 15, 40] { ends.push(((x, -1), (x, 400))) }
   expect_same_as_model(List.filled_by(ends.size, n => Segment.new(n, ends[n].0, ends[n].1)))
+}
+
+// The most segments that the sweep line cuts at once.
+fn widest_cut(segments: [Segment<Int>]) -> Int {
+  cuts = segments.map(segment => {
+    here = min(segment.start, segment.end)
+    segments.count(it => min(it.start, it.end) <= here < max(it.start, it.end))
+  })
+
+  cuts.max() else 0
+}
+
+test "it does so in every style, when the sweep line cuts more than a block" {
+  style = each(Style.all)
+  var rng = random.new(each(1, 2))
+  segments = draw_many(if style == :wiring { 700 } else { 320 }, style, edit rng)
+  expect widest_cut(segments) > 128
+  expect_same_as_model(segments)
 }
 
 // All that `find` reports, in a form that doesn't depend on the segments' positions in the input.
