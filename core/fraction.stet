@@ -6,6 +6,7 @@ must not panic
 // An exact rational number. It's always in lowest terms, so `==` compares values.
 pub type Fraction { whole: Int, rest: Int, pub readonly denominator: Int }
   where 0 <= rest < denominator
+  claim @rest.gcd(@denominator) == 1
 
 pub Fraction is Equal
 
@@ -16,6 +17,7 @@ internal fn mixed(whole: Int, rest: Int, denominator: Int) -> Fraction {
   claim result.numerator() * denominator == (whole * denominator + rest) * result.denominator
 
   divisor = rest.gcd(denominator)
+  proof dividing_leaves_no_factor(rest, denominator)
   Fraction { whole, rest: rest / divisor, denominator: denominator / divisor }
 }
 
@@ -44,6 +46,17 @@ pub fn Fraction.compare(self, other: Fraction) -> Int {
   claim result == sign_of(@numerator() * other.denominator - other.numerator() * @denominator)
 
   compare_mixed(@whole, @rest, @denominator, other.whole, other.rest, other.denominator)
+}
+
+// Two fractions are `==` exactly when they're the same number.
+internal proof fn equal_means_same_value(a: Fraction, b: Fraction) {
+  claim (a == b) == (a.numerator() * b.denominator == b.numerator() * a.denominator)
+
+  if a.compare(b) == 0 {
+    prove a.whole == b.whole and a.rest * b.denominator == b.rest * a.denominator
+    is_multiple(a.rest, a.denominator, b.rest, b.denominator)
+    is_multiple(b.rest, b.denominator, a.rest, a.denominator)
+  }
 }
 
 // Prints as "3" or "-7/2".
@@ -75,4 +88,35 @@ internal fn compare_mixed(
   }
 
   Int((i128(a_rest) * b_scale - i128(b_rest) * a_scale).sign())
+}
+
+proof fn dividing_leaves_no_factor(m: Int, n: Int) {
+  require 0 <= m < n <= Int.max_value()
+
+  claim (m / m.gcd(n)).gcd(n / m.gcd(n)) == 1
+
+  spec divisor = m.gcd(n)
+  spec extra = (m / divisor).gcd(n / divisor)
+  prove m == (m / divisor / extra) * (extra * divisor)
+  prove n == (n / divisor / extra) * (extra * divisor)
+  prove m % (extra * divisor) == 0 and n % (extra * divisor) == 0
+  prove divisor % (extra * divisor) == 0
+}
+
+// If `m / n` is in lowest terms and equals `p / q`, then q is a multiple of n. The proof follows
+// Euclid's algorithm.
+proof fn is_multiple(m: Int, n: Int, p: Int, q: Int) {
+  require 0 <= m < n <= Int.max_value(), m.gcd(n) == 1, m * q == p * n
+  decreases m
+
+  claim q % n == 0
+
+  if m > 0 {
+    spec divisor = (n % m).gcd(m)
+    prove n == (n / m * (m / divisor) + n % m / divisor) * divisor
+    prove n % divisor == 0
+    prove divisor == 1
+    is_multiple(n % m, m, q - n / m * p, p)
+    prove q == p / m * n
+  }
 }
