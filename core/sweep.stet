@@ -74,11 +74,18 @@ fn Sweep.take_events(edit self, edit stop: Stop) {
 // Moves the sweep line past the stop. The strands that arrive there are next to each other on the
 // line, and those that leave take their place.
 fn Sweep.pass(edit self, edit stop: Stop) {
+  proved require stop.arriving.is_empty()
+
   position = stop.position
   place = @active.search(strand => strand.span.side_of(position) > 0)
 
   var beyond = place
   while @active.item_at(beyond) is some(strand) and strand.span.side_of(position) == 0 {
+    invariant @active.has_place(beyond)
+    invariant @active.index_of(beyond) == @active.index_of(place) + stop.arriving.size
+    invariant @active.index_of(beyond) <= @active.items().size
+    decreases @active.items().size - @active.index_of(beyond)
+
     stop.arriving.push(strand)
     beyond = @active.after(beyond)
   }
