@@ -8,7 +8,7 @@ import ./core/meetings
 import ./core/pairs
 import ./core/points
 import ./core/stretches
-import ./core/sweep { Stop }
+import ./core/sweep { Stop, Sweep }
 
 // No coordinate may be above this, or below its negative.
 pub const max_coordinate = points.max_coordinate
@@ -78,10 +78,11 @@ pub data Report<Label> {
 // Finds every point where the segments meet, and every stretch that they share.
 pub fn find<Label>(segments: [Segment<Label>]) -> Report<Label> {
   var found = List<Meeting<Label>>(), collector = stretches.Collector.new(segments.size)
-  sweep.each_stop(segments.map(segment => segment.span()), stop => {
+  var line = Sweep.new(segments.map(segment => segment.span()))
+  while line.next_stop() is some(stop) {
     if meeting_at(stop, segments) is some(meeting) { found.push(meeting) }
     collector.visit(stop)
-  })
+  }
 
   shared = collector.finish().map(stretch => Stretch {
     start: stretch.start,

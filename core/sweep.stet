@@ -21,7 +21,7 @@ pub type Stop {
   pub readonly leaving: List<Strand> = [],
 }
 
-type Sweep {
+pub type Sweep {
   // The strands that haven't been reached. The next one to start is last.
   waiting: List<Strand>,
 
@@ -32,18 +32,18 @@ type Sweep {
   events: Heap<Position> = Heap(),
 }
 
-// Calls `visit` once for each stop, in order.
-pub fn each_stop(spans: [Span], visit: fn(Stop)) {
+pub fn Sweep.new(spans: [Span]) -> Sweep {
   var waiting = List.filled_by(spans.size, index => Strand { span: spans[index], index })
   waiting.sort_with((a, b) => a.span.start > b.span.start)
+  Sweep { waiting }
+}
 
-  var sweep = Sweep { waiting }
-  while sweep.next_position() is some(position) {
-    var stop = Stop { position }
-    sweep.take_events(edit stop)
-    sweep.pass(edit stop)
-    visit(stop)
-  }
+// Moves on to the next stop, and returns it. Returns none once there are no more.
+pub fn Sweep.next_stop(edit self) -> Stop? {
+  var stop = Stop { position: try @next_position() }
+  @take_events(edit stop)
+  @pass(edit stop)
+  stop
 }
 
 fn is_earlier(a: Position, b: Position) -> Bool { a.compare(b) < 0 }
