@@ -90,6 +90,55 @@ internal fn compare_mixed(
   Int((i128(a_rest) * b_scale - i128(b_rest) * a_scale).sign())
 }
 
+// For proofs: `whole + rest / scale` in units of 2^-126, rounded down. Denominators are below 2^63,
+// so different fractions are more than one such unit apart.
+internal spec fn in_fine_units(whole: Int, rest: Int, scale: Int) -> Int {
+  opaque
+
+  require 0 <= rest < scale
+
+  claim whole * (1 << 126) <= result < (whole + 1) * (1 << 126)
+  claim if rest == 0 { result == whole * (1 << 126) }
+
+  whole * (1 << 126) + rest * (1 << 126) / scale
+}
+
+internal proof fn fine_units_keep_order(
+  a: Int,
+  a_rest: Int,
+  a_scale: Int,
+  b: Int,
+  b_rest: Int,
+  b_scale: Int,
+) {
+  require 0 <= a_rest < a_scale <= Int.max_value(), 0 <= b_rest < b_scale <= Int.max_value()
+
+  claim sign_of(in_fine_units(a, a_rest, a_scale) - in_fine_units(b, b_rest, b_scale))
+    == sign_of((a * a_scale + a_rest) * b_scale - (b * b_scale + b_rest) * a_scale)
+
+  rounding_keeps_order(a_rest, a_scale, b_rest, b_scale, 1 << 126)
+  rounding_keeps_order(b_rest, b_scale, a_rest, a_scale, 1 << 126)
+}
+
+// Rounding to a fine enough unit doesn't change how `m / m_scale` compares with `n / n_scale`.
+internal proof fn rounding_keeps_order(m: Int, m_scale: Int, n: Int, n_scale: Int, units: Int) {
+  require m >= 0, n >= 0, m_scale > 0, n_scale > 0, m_scale * n_scale <= units
+
+  claim (m * units / m_scale < n * units / n_scale) == (m * n_scale < n * m_scale)
+
+  spec (low, high) = (m * units / m_scale, n * units / n_scale)
+  spec both = m_scale * n_scale
+  prove low * both <= m * n_scale * units < (low + 1) * both
+  prove high * both <= n * m_scale * units < (high + 1) * both
+  if m * n_scale < n * m_scale {
+    prove m * n_scale * units + both <= n * m_scale * units
+    prove (low + 1) * both < (high + 1) * both
+  } else {
+    prove m * n_scale * units >= n * m_scale * units
+    prove high * both < (low + 1) * both
+  }
+}
+
 proof fn dividing_leaves_no_factor(m: Int, n: Int) {
   require 0 <= m < n <= Int.max_value()
 

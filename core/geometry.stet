@@ -2,8 +2,9 @@
 
 must not panic
 
-part geometry_proofs
+part geometry_proofs, geometry_order
 
+import ./fraction { sign_of }
 import ./points { ExactPoint, Point, Position, Rational }
 
 // A segment without its label. It starts at the end that the sweep reaches first.

@@ -48,7 +48,50 @@ pub spec fn Position.value(self) -> Rational {
   Rational { x: @floor.x * @scale + @x_rest, y: @floor.y * @scale + @y_rest, scale: @scale }
 }
 
+// For proofs: a whole number that grows along the sweep's order. Two positions have the same rank
+// only if they're the same point, so reasoning about order needs no fractions.
+pub spec fn Position.rank(self) -> Int {
+  opaque
+
+  claim 0 <= result < final_rank()
+
+  fraction.in_fine_units(@floor.x + max_coordinate, @x_rest, @scale) * (1 << 160)
+    + fraction.in_fine_units(@floor.y + max_coordinate, @y_rest, @scale)
+}
+
+pub spec fn Point.rank(self) -> Int {
+  opaque
+
+  claim 0 <= result < final_rank()
+
+  ((@x + max_coordinate) * (1 << 160) + @y + max_coordinate) * (1 << 126)
+}
+
+// A rank that's beyond every point.
+pub spec fn final_rank() -> Int { 1 << 320 }
+
+pub proof fn ranks_are_in_order(a: Position, b: Position) {
+  claim a.compare(b) == sign_of(a.rank() - b.rank())
+
+  spec (m, n) = (a.floor, b.floor)
+  spec shift = max_coordinate
+  fraction.fine_units_keep_order(m.x + shift, a.x_rest, a.scale, n.x + shift, b.x_rest, b.scale)
+  fraction.fine_units_keep_order(m.y + shift, a.y_rest, a.scale, n.y + shift, b.y_rest, b.scale)
+}
+
+pub proof fn point_ranks_are_in_order(a: Point, b: Point) {
+  claim (a < b) == (a.rank() < b.rank()) and (a == b) == (a.rank() == b.rank())
+}
+
+pub proof fn rank_at_point(position: Position, point: Point) {
+  claim position.is_at(point) == (position.rank() == point.rank())
+
+  ranks_are_in_order(position, position_of(point))
+}
+
 pub fn position_of(point: Point) -> Position {
+  claim result.rank() == point.rank()
+
   Position { floor: point, x_rest: 0, y_rest: 0, scale: 1 }
 }
 

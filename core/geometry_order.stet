@@ -1,0 +1,241 @@
+// The geometry that the sweep's proofs rest on, in terms of ranks, so that they need no products.
+
+part of geometry
+
+pub spec fn Span.start_rank(self) -> Int { @start.rank() }
+
+pub spec fn Span.end_rank(self) -> Int {
+  claim result >= @start_rank() and (result == @start_rank()) == (@start == @end)
+
+  proof points.point_ranks_are_in_order(@start, @end)
+
+  @end.rank()
+}
+
+pub spec fn Span.has_length(self) -> Bool { @start_rank() < @end_rank() }
+
+// Positive if the position is above the span's line, negative if it's below, and 0 if it's on it.
+pub spec fn Span.clearance(self, position: Position) -> Int {
+  opaque
+  @offset(position.value())
+}
+
+pub spec fn Span.reaches(self, position: Position) -> Bool {
+  @start_rank() <= position.rank() <= @end_rank() and @clearance(position) == 0
+}
+
+// A whole number that grows with the slope, and is the same only for spans that are parallel.
+pub spec fn Span.steepness(self) -> Int {
+  opaque
+  if @dx() == 0 { 1 << 100 } else { (@dy() + @dx() * (1 << 31)) * (1 << 62) / @dx() }
+}
+
+pub proof fn steeper_is_a_left_turn(a: Span, b: Span) {
+  require a.has_length(), b.has_length()
+
+  claim a.turn_to(b).sign() == sign_of(b.steepness() - a.steepness())
+
+  if a.dx() > 0 and b.dx() > 0 {
+    spec (m, n) = (a.dy() + a.dx() * (1 << 31), b.dy() + b.dx() * (1 << 31))
+    fraction.rounding_keeps_order(m, a.dx(), n, b.dx(), 1 << 62)
+    fraction.rounding_keeps_order(n, b.dx(), m, a.dx(), 1 << 62)
+  }
+}
+
+// A position's distance along a direction that's so nearly level that it keeps the sweep's order,
+// times its scale. This is the lean that lets a vertical span be treated like any other.
+spec fn distance_along(x: Int, y: Int) -> Int { x * (1 << 160) + y }
+
+spec fn lead(p: Position, q: Position) -> Int {
+  distance_along(q.value().x, q.value().y) * p.scale
+    - distance_along(p.value().x, p.value().y) * q.scale
+}
+
+proof fn lead_follows_rank(p: Position, q: Position) {
+  claim sign_of(lead(p, q)) == sign_of(q.rank() - p.rank())
+
+  points.ranks_are_in_order(q, p)
+  spec x_gap = q.value().x * p.scale - p.value().x * q.scale
+  spec y_gap = q.value().y * p.scale - p.value().y * q.scale
+  prove -(1 << 94) < p.value().y < 1 << 94 and -(1 << 94) < q.value().y < 1 << 94
+  prove -(1 << 160) < y_gap < 1 << 160
+  prove lead(p, q) == x_gap * (1 << 160) + y_gap
+}
+
+spec fn Span.width(self) -> Int {
+  opaque
+
+  claim if @has_length() { result > 0 }
+
+  distance_along(@dx(), @dy())
+}
+
+// Positive if b's line is above a's where the sweep line is at this position.
+spec fn gap(a: Span, b: Span, position: Position) -> Int {
+  opaque
+  spec (over_a, over_b) = (a.clearance(position), b.clearance(position))
+  claim if a.has_length() and b.has_length() {
+    (if over_a >= 0 >= over_b { result >= 0 and (result == 0) == (over_a == over_b) })
+      and (if over_a <= 0 <= over_b { result <= 0 and (result == 0) == (over_a == over_b) })
+  }
+
+  b.width() * a.clearance(position) - a.width() * b.clearance(position)
+}
+
+// The gap between two lines changes at a steady rate, which is the turn from one to the other.
+proof fn gap_changes_steadily(a: Span, b: Span, p: Position, q: Position) {
+  spec is_wider =
+    (a.turn_to(b) > 0 and q.rank() > p.rank()) or (a.turn_to(b) < 0 and q.rank() < p.rank())
+  spec is_level = a.turn_to(b) == 0 or q.rank() == p.rank()
+
+  claim if is_wider and gap(a, b, p) >= 0 { gap(a, b, q) > 0 }
+  claim if is_level { sign_of(gap(a, b, q)) == sign_of(gap(a, b, p)) }
+
+  lead_follows_rank(p, q)
+  prove gap(a, b, q) * p.scale - gap(a, b, p) * q.scale == a.turn_to(b) * lead(p, q) by {
+    unfold gap(a, b, p)
+    unfold gap(a, b, q)
+  }
+}
+
+pub proof fn reaches_is_holds(span: Span, position: Position) {
+  claim span.reaches(position) == span.holds(position.value())
+
+  held_is_between(span, position.value())
+  points.ranks_are_in_order(position, points.position_of(span.start))
+  points.ranks_are_in_order(position, points.position_of(span.end))
+}
+
+pub proof fn reaches_its_ends(span: Span, position: Position) {
+  claim position.is_at(span.start) == (position.rank() == span.start_rank())
+  claim position.is_at(span.end) == (position.rank() == span.end_rank())
+  claim if span.has_end_at(position) { span.reaches(position) }
+
+  points.rank_at_point(position, span.start)
+  points.rank_at_point(position, span.end)
+}
+
+pub proof fn same_rank_is_reached(span: Span, p: Position, q: Position) {
+  require p.rank() == q.rank(), span.reaches(q)
+
+  claim span.reaches(p)
+
+  points.ranks_are_in_order(p, q)
+  reaches_is_holds(span, q)
+  same_is_held(span, p.value(), q.value())
+  reaches_is_holds(span, p)
+}
+
+// Where a lower span rises through an upper one, or beyond every point if it doesn't.
+pub spec fn swap_rank(lower: Span, upper: Span) -> Int {
+  opaque
+  if upper.turn_to(lower) > 0 and crosses(lower, upper) {
+    crossing_of(lower, upper).rank()
+  } else {
+    points.final_rank()
+  }
+}
+
+// The sweep has to stop by this rank, if the two spans are neighbors.
+pub spec fn due_rank(lower: Span, upper: Span) -> Int {
+  min(min(lower.end_rank(), upper.end_rank()), swap_rank(lower, upper))
+}
+
+// Whether the two are still in order as the sweep reaches a position: it isn't both under the lower
+// one and over the upper one. If it's on both, they overlap, or the sweep is due to stop there.
+pub spec fn arrive_in_order(lower: Span, upper: Span, at: Position) -> Bool {
+  if lower.clearance(at) <= 0 <= upper.clearance(at) {
+    lower.clearance(at) == upper.clearance(at)
+      and (lower.steepness() == upper.steepness()
+        or (lower.steepness() > upper.steepness() and at.rank() == due_rank(lower, upper)))
+  } else {
+    true
+  }
+}
+
+// Whether two spans that the sweep line cuts at a position are in order just after it.
+pub spec fn leave_in_order(lower: Span, upper: Span, at: Position) -> Bool {
+  lower.start_rank() <= at.rank() < lower.end_rank()
+    and upper.start_rank() <= at.rank() < upper.end_rank()
+    and lower.clearance(at) >= 0 >= upper.clearance(at)
+    and (lower.clearance(at) != upper.clearance(at) or lower.steepness() <= upper.steepness())
+}
+
+// The heart of the sweep: two spans that are in order stay so until they cross or one of them ends.
+pub proof fn order_lasts(lower: Span, upper: Span, from: Position, to: Position) {
+  require leave_in_order(lower, upper, from), from.rank() < to.rank() <= due_rank(lower, upper)
+
+  claim arrive_in_order(lower, upper, to)
+
+  steeper_is_a_left_turn(lower, upper)
+  gap_changes_steadily(lower, upper, from, to)
+  if lower.turn_to(upper) < 0 and gap(lower, upper, to) <= 0 {
+    if gap(lower, upper, to) < 0 or to.rank() < min(lower.end_rank(), upper.end_rank()) {
+      changing_sides_is_crossing(lower, upper, from, to)
+      gap_closes_at_swap(lower, upper, to)
+    }
+  }
+}
+
+pub proof fn swap_is_ahead(lower: Span, upper: Span, from: Position) {
+  require leave_in_order(lower, upper, from)
+
+  claim swap_rank(lower, upper) > from.rank()
+
+  steeper_is_a_left_turn(lower, upper)
+  if lower.turn_to(upper) < 0 and crosses(lower, upper) { gap_closes_at_swap(lower, upper, from) }
+}
+
+pub proof fn swap_is_on_both(lower: Span, upper: Span, at: Position) {
+  require swap_rank(lower, upper) == at.rank()
+
+  claim lower.reaches(at) and upper.reaches(at)
+
+  spec crossing = crossing_of(lower, upper)
+  reaches_is_holds(lower, crossing)
+  reaches_is_holds(upper, crossing)
+  same_rank_is_reached(lower, at, crossing)
+  same_rank_is_reached(upper, at, crossing)
+}
+
+proof fn gap_closes_at_swap(lower: Span, upper: Span, at: Position) {
+  require lower.turn_to(upper) < 0, crosses(lower, upper)
+
+  claim sign_of(gap(lower, upper, at)) == sign_of(swap_rank(lower, upper) - at.rank())
+
+  spec crossing = crossing_of(lower, upper)
+  prove swap_rank(lower, upper) == crossing.rank()
+  prove gap(lower, upper, crossing) == 0
+  gap_changes_steadily(lower, upper, crossing, at)
+  gap_changes_steadily(lower, upper, at, crossing)
+}
+
+proof fn changing_sides_is_crossing(lower: Span, upper: Span, from: Position, to: Position) {
+  spec first_end = min(lower.end_rank(), upper.end_rank())
+
+  require leave_in_order(lower, upper, from), lower.turn_to(upper) < 0, gap(lower, upper, from) > 0
+  require to.rank() <= first_end, gap(lower, upper, to) <= 0
+  require to.rank() < first_end or gap(lower, upper, to) < 0
+
+  claim crosses(lower, upper)
+
+  prove every end in [lower.start, upper.start] {
+    gap(lower, upper, points.position_of(end)) > 0
+  } by {
+    gap_changes_steadily(lower, upper, from, points.position_of(end))
+  }
+
+  prove every end in [lower.end, upper.end] { gap(lower, upper, points.position_of(end)) < 0 } by {
+    gap_changes_steadily(lower, upper, points.position_of(end), to)
+  }
+
+  clearance_of_ends(lower, upper)
+  clearance_of_ends(upper, lower)
+}
+
+proof fn clearance_of_ends(span: Span, other: Span) {
+  spec (start, end) = (points.position_of(span.start), points.position_of(span.end))
+
+  claim span.clearance(start) == 0 and other.clearance(start) == other.side(span.start)
+  claim span.clearance(end) == 0 and other.clearance(end) == other.side(span.end)
+}
