@@ -4,6 +4,7 @@
 // vertical segment's lower end first and then climbs it, and such segments need no special case.
 
 import ./block_list { BlockList }
+import ./event_queue { EventQueue }
 import ./geometry { Span, Strand }
 import ./points { Position }
 
@@ -28,8 +29,8 @@ pub type Sweep {
   // The strands that the sweep line cuts, from bottom to top.
   active: BlockList<Strand> = BlockList.new(),
 
-  // Where the active strands end, and the crossings found so far. A point may be here many times.
-  events: Heap<Position> = Heap(),
+  // Where the active strands end, and the crossings found so far.
+  events: EventQueue = EventQueue.new(),
 }
 
 pub fn Sweep.new(spans: [Span]) -> Sweep {
@@ -46,28 +47,29 @@ pub fn Sweep.next_stop(edit self) -> Stop? {
   stop
 }
 
-fn is_earlier(a: Position, b: Position) -> Bool { a.compare(b) < 0 }
-
 fn Sweep.next_position(self) -> Position? {
-  next_strand = @waiting.last() else return @events.peek()
+  claim if result is some(next) {
+    every rank in @events.ranks() { next.rank() <= rank }
+  }
+
+  next_strand = @waiting.last() else return @events.earliest()
   start = points.position_of(next_strand.span.start)
-  if @events.peek() is some(event) and is_earlier(event, start) { event } else { start }
+  event = @events.earliest() else return start
+  proof points.ranks_are_in_order(event, start)
+  if event.compare(start) < 0 { event } else { start }
 }
 
 // Takes everything that's due at the stop off the two queues.
 fn Sweep.take_events(edit self, edit stop: Stop) {
-  while @events.peek() is some(event) and event.compare(stop.position) == 0 {
-    @events.pop(is_earlier)
-  }
+  proved require every rank in @events.ranks() { stop.position.rank() <= rank }
 
+  @events.remove_at(stop.position)
   while @waiting.last() is some(strand) and stop.position.is_at(strand.span.start) {
     stop.starting.push(strand)
     @waiting.pop()
 
     // The end of a strand of no length is this stop, which mustn't be visited again.
-    if strand.span.end != strand.span.start {
-      @events.push(points.position_of(strand.span.end), is_earlier)
-    }
+    if strand.span.end != strand.span.start { @events.add(points.position_of(strand.span.end)) }
   }
 }
 
@@ -124,7 +126,7 @@ fn Sweep.watch_neighbors(edit self, below: Strand?, above: Strand?) {
   lower = below?.span else return
   upper = above?.span else return
   if upper.turn_to(lower) > 0 and geometry.crosses(lower, upper) {
-    @events.push(geometry.crossing_of(lower, upper), is_earlier)
+    @events.add(geometry.crossing_of(lower, upper))
   }
 }
 
