@@ -80,6 +80,9 @@ pub fn find<Label>(segments: [Segment<Label>]) -> Report<Label> {
   var found = List<Meeting<Label>>(), collector = stretches.Collector.new(segments.size)
   var line = Sweep.new(segments.map(segment => segment.span()))
   while line.next_stop() is some(stop) {
+    invariant line.is_valid()
+    decreases points.final_rank() - line.passed()
+
     if meeting_at(stop, segments) is some(meeting) { found.push(meeting) }
     collector.visit(stop)
   }

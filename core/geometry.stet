@@ -72,7 +72,7 @@ fn Span.side(self, point: Point) -> Int {
 
 // Like `side`, for a position that may be between the grid's points.
 pub fn Span.side_of(self, position: Position) -> i128 {
-  claim result == @offset(position.value())
+  claim result == @offset(position.value()) and result == @clearance(position)
 
   i128(@side(position.floor)) * position.scale
     + (i128(@dx()) * position.y_rest - i128(@dy()) * position.x_rest)

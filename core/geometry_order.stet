@@ -239,3 +239,64 @@ proof fn clearance_of_ends(span: Span, other: Span) {
   claim span.clearance(start) == 0 and other.clearance(start) == other.side(span.start)
   claim span.clearance(end) == 0 and other.clearance(end) == other.side(span.end)
 }
+
+// The first point that two spans share. Spans that are apart get a position that means nothing.
+pub spec fn contact_start(a: Span, b: Span) -> Position {
+  opaque
+  match contact(a, b) {
+    some(:crossing(_)) => crossing_of(a, b)
+    some(:touch(point)) | some(:overlap(point, _)) => points.position_of(point)
+    none => points.position_of(a.start)
+  }
+}
+
+pub spec fn meet(a: Span, b: Span) -> Bool {
+  opaque
+  contact(a, b) is not none
+}
+
+pub proof fn both_reach_contact_start(a: Span, b: Span) {
+  require meet(a, b)
+
+  spec start = contact_start(a, b)
+
+  claim a.reaches(start) and b.reaches(start)
+
+  prove contact(a, b) is some(shared) and shared.holds(contact_start(a, b).value())
+  contact_is_what_is_shared(a, b, contact_start(a, b).value())
+  reaches_is_holds(a, contact_start(a, b))
+  reaches_is_holds(b, contact_start(a, b))
+}
+
+// Whether two spans that reach a position shared nothing before it.
+pub spec fn look_newly_met(a: Span, b: Span, at: Position) -> Bool {
+  a.start_rank() == at.rank() or b.start_rank() == at.rank() or a.steepness() != b.steepness()
+}
+
+pub proof fn contact_start_seen_at(a: Span, b: Span, at: Position) {
+  require a.reaches(at), b.reaches(at)
+
+  claim meet(a, b)
+  claim (contact_start(a, b).rank() == at.rank()) == look_newly_met(a, b, at)
+  claim contact(a, b) is some(:overlap(_, _)) or contact_start(a, b).rank() == at.rank()
+
+  reaches_is_holds(a, at)
+  reaches_is_holds(b, at)
+  contact_seen_at(a, b, at)
+  reaches_its_ends(a, at)
+  reaches_its_ends(b, at)
+  if a.has_length() and b.has_length() { steeper_is_a_left_turn(a, b) }
+  if contact(a, b) is some(:overlap(first, _)) {
+    points.point_ranks_are_in_order(a.start, b.start)
+    prove first == max(a.start, b.start) and a.has_length() and b.has_length()
+    prove contact_start(a, b).rank() == max(a.start_rank(), b.start_rank())
+  } else {
+    contact_is_what_is_shared(a, b, at.value())
+    if contact(a, b) is some(:crossing(point)) {
+      same_as_exact(at.value(), crossing_of(a, b).value(), point)
+    }
+
+    prove is_same(at.value(), contact_start(a, b).value())
+    points.ranks_are_in_order(at, contact_start(a, b))
+  }
+}

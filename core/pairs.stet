@@ -1,12 +1,16 @@
 // Lists the pairs of segments that meet.
 
 import ./geometry { Span }
+import ./points
 import ./sweep { Stop, Sweep }
 
 // Returns the indexes of each pair that meets, with the smaller one first, in order.
 pub fn meeting_pairs(spans: [Span]) -> List<(Size, Size)> {
   var found = List<(Size, Size)>(), line = Sweep.new(spans)
   while line.next_stop() is some(stop) {
+    invariant line.is_valid()
+    decreases points.final_rank() - line.passed()
+
     each_new_pair(stop, (a, b) => found.push((min(a, b), max(a, b))))
   }
 

@@ -3,10 +3,12 @@
 // The sweep visits points by x and then by y, as if its line leaned a little. So it reaches a
 // vertical segment's lower end first and then climbs it, and such segments need no special case.
 
+part sweep_proofs
+
 import ./block_list { BlockList }
 import ./event_queue { EventQueue }
-import ./geometry { Span, Strand }
-import ./points { Position }
+import ./geometry { Span, Strand, swap_rank }
+import ./points { Position, final_rank }
 
 // A point where some strand starts or ends, or where two cross.
 pub type Stop {
@@ -22,6 +24,52 @@ pub type Stop {
   pub readonly leaving: List<Strand> = [],
 }
 
+pub spec fn Stop.rank(self) -> Int { @position.rank() }
+
+// Whether each of the stop's lists has just the strands that it should, once each and in order.
+pub spec fn Stop.is_right(self, spans: [Span]) -> Bool {
+  @has_arriving(spans) and @has_starting(spans) and @has_leaving(spans)
+}
+
+pub spec fn Stop.has_arriving(self, spans: [Span]) -> Bool {
+  lists(@arriving, spans, span => span.reaches(@position) and span.start_rank() < @rank())
+    and @arriving.sorted((a, b) => a.span.steepness() > b.span.steepness())
+}
+
+pub spec fn Stop.has_starting(self, spans: [Span]) -> Bool {
+  lists(@starting, spans, span => span.start_rank() == @rank())
+}
+
+pub spec fn Stop.has_leaving(self, spans: [Span]) -> Bool {
+  lists(@leaving, spans, span => span.reaches(@position) and @rank() < span.end_rank())
+    and @leaving.sorted((a, b) => a.span.steepness() < b.span.steepness())
+}
+
+// Whether there's one strand for each span that passes the test, and no other.
+pub spec fn lists(strands: [Strand], spans: [Span], passes: fn(Span) -> Bool) -> Bool {
+  every strand: Strand {
+    strands.count_of(strand) == if is_strand(spans, strand) and passes(strand.span) { 1 } else { 0 }
+  }
+}
+
+pub spec fn is_strand(spans: [Span], strand: Strand) -> Bool {
+  strand.index < spans.size and spans[strand.index] == strand.span
+}
+
+// Whether no span starts or ends between two ranks, and no two spans first meet there.
+pub spec fn is_quiet(spans: [Span], from: Int, to: Int) -> Bool {
+  (every span in spans {
+    not (from < span.start_rank() < to or from < span.end_rank() < to)
+  })
+    and every a in spans {
+      every b in spans {
+        not (geometry.meet(a, b) and from < geometry.contact_start(a, b).rank() < to)
+      }
+    }
+}
+
+pub spec data Rank { value: Int }
+
 pub type Sweep {
   // The strands that haven't been reached. The next one to start is last.
   waiting: List<Strand>,
@@ -31,28 +79,76 @@ pub type Sweep {
 
   // Where the active strands end, and the crossings found so far.
   events: EventQueue = EventQueue.new(),
+
+  pub readonly spans: ProofOnly<List<Span>>,
+  last_stop: ProofOnly<Rank> = proof_only(Rank { value: -1 }),
+}
+  claim @spans.size <= 1 << 56
+
+// The rank of the last stop, or -1 before the first.
+pub spec fn Sweep.passed(self) -> Int { @last_stop.value }
+
+// What's true between one stop and the next.
+pub spec fn Sweep.is_valid(self) -> Bool {
+  opaque
+  are_waiting(@waiting, @spans, @passed())
+    and are_cut(@active.items(), @spans, @passed())
+    and are_watched(@active.items(), @events.ranks(), @passed())
+    and ends_are_queued(@spans, @events.ranks(), @passed())
+    and every rank in @events.ranks() { rank > @passed() }
 }
 
 pub fn Sweep.new(spans: [Span]) -> Sweep {
+  claim result.is_valid() and result.spans == spans and result.passed() == -1
+
   var waiting = List.filled_by(spans.size, index => Strand { span: spans[index], index })
-  waiting.sort_with((a, b) => a.span.start > b.span.start)
-  Sweep { waiting }
+  spec in_input_order = waiting
+  waiting.sort_with((a, b) => starts_later(a, b))
+  proof all_are_waiting(spans, in_input_order, waiting)
+  Sweep { waiting, spans: proof_only(spans) }
+}
+
+fn starts_later(a: Strand, b: Strand) -> Bool {
+  claim result == (a.span.start_rank() > b.span.start_rank())
+
+  proof points.point_ranks_are_in_order(b.span.start, a.span.start)
+  a.span.start > b.span.start
 }
 
 // Moves on to the next stop, and returns it. Returns none once there are no more.
 pub fn Sweep.next_stop(edit self) -> Stop? {
-  var stop = Stop { position: try @next_position() }
+  spec from = (old self).passed()
+
+  proved require @is_valid()
+  claim @is_valid() and @spans == old @spans
+  claim match result {
+    some(stop) => stop.is_right(@spans) and from < stop.rank() and stop.rank() == @passed()
+    none => @passed() == from
+  }
+
+  // Nothing is skipped.
+  claim is_quiet(@spans, from, if result is some(stop) { stop.rank() } else { final_rank() })
+
+  next = @next_position()
+  proof nothing_is_skipped(self, rank_of(next))
+
+  var stop = Stop { position: try next }
+  spec before = self
   @take_events(edit stop)
+  proof line_reaches_stop(before, stop.position, @events.ranks())
   @pass(edit stop)
+  @last_stop = proof_only(Rank { value: stop.rank() })
   stop
 }
 
 fn Sweep.next_position(self) -> Position? {
-  claim if result is some(next) {
-    every rank in @events.ranks() { next.rank() <= rank }
-  }
+  proved require @is_valid()
+  claim @has_nothing_before(rank_of(result))
+  claim if result is some(next) { next.rank() > @passed() }
 
+  proof unfold @is_valid()
   next_strand = @waiting.last() else return @events.earliest()
+  prove @waiting.count_of(next_strand) > 0
   start = points.position_of(next_strand.span.start)
   event = @events.earliest() else return start
   proof points.ranks_are_in_order(event, start)
@@ -61,40 +157,83 @@ fn Sweep.next_position(self) -> Position? {
 
 // Takes everything that's due at the stop off the two queues.
 fn Sweep.take_events(edit self, edit stop: Stop) {
-  proved require every rank in @events.ranks() { stop.position.rank() <= rank }
+  spec here = (old stop).rank()
+  spec before = old self
 
+  proved require @is_valid(), @passed() < here, @has_nothing_before(here), stop.starting.is_empty()
+  claim stop == Stop { ..old stop, starting: stop.starting }
+  claim identical(@active, old @active) and @spans == old @spans
+  claim stop.has_starting(@spans) and are_waiting(@waiting, @spans, here)
+  claim every rank in @events.ranks() { rank > here }
+  claim every rank in before.events.ranks() { rank == here or @events.ranks().has(rank) }
+  claim ends_are_queued(@spans, @events.ranks(), here)
+
+  spec start = self
+  spec position = stop.position
+  proof unfold @is_valid()
   @events.remove_at(stop.position)
   while @waiting.last() is some(strand) and stop.position.is_at(strand.span.start) {
+    invariant @waiting.size <= start.waiting.size and @waiting == start.waiting[..@waiting.size]
+    invariant is_permutation(@waiting + stop.starting, start.waiting)
+    invariant every it in stop.starting {
+      it.span.start_rank() == position.rank()
+        and (not it.span.has_length() or @events.ranks().has(it.span.end_rank()))
+    }
+
+    invariant every rank in @events.ranks() { rank > position.rank() }
+    invariant every rank in start.events.ranks() {
+      rank == position.rank() or @events.ranks().has(rank)
+    }
+
+    proof geometry.reaches_its_ends(strand.span, position)
     stop.starting.push(strand)
     @waiting.pop()
 
     // The end of a strand of no length is this stop, which mustn't be visited again.
     if strand.span.end != strand.span.start { @events.add(points.position_of(strand.span.end)) }
   }
+
+  proof if @waiting.last() is some(strand) { geometry.reaches_its_ends(strand.span, position) }
+  proof starters_are_taken(start, position.rank(), @waiting, stop.starting, @events.ranks())
 }
 
 // Moves the sweep line past the stop. The strands that arrive there are next to each other on the
 // line, and those that leave take their place.
 fn Sweep.pass(edit self, edit stop: Stop) {
-  proved require stop.arriving.is_empty()
+  spec here = (old stop).rank()
 
+  proved require stop.arriving.is_empty(), stop.leaving.is_empty(), stop.has_starting(@spans)
+  proved require is_at_stop(@active.items(), @spans, @events.ranks(), stop.position)
+  claim stop.position == old stop.position and stop.is_right(@spans)
+  claim @waiting == old @waiting and @spans == old @spans
+  claim are_cut(@active.items(), @spans, here)
+    and are_watched(@active.items(), @events.ranks(), here)
+  claim every rank in (old @events).ranks() { @events.ranks().has(rank) }
+  claim every rank in @events.ranks() { rank > here or (old @events).ranks().has(rank) }
+
+  spec line = @active.items()
+  spec queued = @events.ranks()
   position = stop.position
   place = @active.search(strand => strand.span.side_of(position) > 0)
+  spec low = @active.index_of(place)
 
   var beyond = place
   while @active.item_at(beyond) is some(strand) and strand.span.side_of(position) == 0 {
-    invariant @active.has_place(beyond)
-    invariant @active.index_of(beyond) == @active.index_of(place) + stop.arriving.size
-    invariant @active.index_of(beyond) <= @active.items().size
-    decreases @active.items().size - @active.index_of(beyond)
+    invariant @active.has_place(beyond) and low <= @active.index_of(beyond) <= line.size
+    invariant stop.arriving == line[low..@active.index_of(beyond)]
+    invariant every i in low..@active.index_of(beyond) { line[i].span.clearance(position) == 0 }
+    decreases line.size - @active.index_of(beyond)
 
     stop.arriving.push(strand)
     beyond = @active.after(beyond)
   }
 
-  stop.find_leaving()
+  spec high = @active.index_of(beyond)
+  proof arriving_are_found(line, @spans, queued, stop, low, high)
+  stop.find_leaving(@spans)
 
   // Only strands that have just become neighbors are compared.
+  proof new_neighbors_are_in_order(line, @spans, queued, stop, low, high)
   (below, above) = (@active.item_before(place), @active.item_at(beyond))
   if stop.leaving.is_empty() {
     @watch_neighbors(below, above)
@@ -104,27 +243,69 @@ fn Sweep.pass(edit self, edit stop: Stop) {
   }
 
   @active.replace(place, stop.arriving.size, stop.leaving)
+  proof new_line_is_cut(line, @spans, queued, stop, low, high)
+  proof new_line_is_watched(line, @spans, queued, stop, low, high, @events.ranks())
 }
 
-fn Stop.find_leaving(edit self) {
-  for strand in reverse @arriving {
+fn Stop.find_leaving(edit self, spans: ProofOnly<List<Span>>) {
+  proved require @has_arriving(spans), @has_starting(spans), @leaving.is_empty()
+  claim self == Stop { ..old self, leaving: @leaving } and @has_leaving(spans)
+
+  for at, strand in reverse @arriving {
+    invariant every it: Strand {
+      @leaving.count_of(it)
+        == if @position.is_at(it.span.end) { 0 } else { @arriving[at..].count_of(it) }
+    }
+
+    invariant @leaving.sorted((a, b) => a.span.steepness() < b.span.steepness())
+    invariant every it in @leaving {
+      every i in 0..at { it.span.steepness() <= @arriving[i].span.steepness() }
+    }
+
     if not @position.is_at(strand.span.end) { @leaving.push(strand) }
   }
 
   // Strands that pass through a point come out in the opposite order, so only new ones need a sort.
+  proof if @starting.is_empty() { leaving_are_found(self, spans) }
   if @starting.is_empty() { return }
-  for strand in @starting {
+  for at, strand in @starting {
+    invariant every it: Strand {
+      @leaving.count_of(it)
+        == if @position.is_at(it.span.end) {
+          0
+        } else {
+          @arriving.count_of(it) + @starting[..at].count_of(it)
+        }
+    }
+
     if not @position.is_at(strand.span.end) { @leaving.push(strand) }
   }
 
+  proof leaving_are_found(self, spans)
+  spec unsorted = @leaving
+  proof turns_follow_steepness(@leaving)
   @leaving.sort_with((a, b) => a.span.turn_to(b.span) > 0)
+  prove every it: Strand { @leaving.count_of(it) == unsorted.count_of(it) } by {
+    permutation_count_of(@leaving, unsorted, it)
+  }
+
+  prove every it in @leaving { it.span.has_length() } by { prove @leaving.count_of(it) > 0 }
+  proof turns_follow_steepness(@leaving)
 }
 
 // Queues the point where two neighbors cross, if that's still ahead, which it is when the lower one
 // is the steeper. A touch needs no event, since the sweep stops at every end anyway.
 fn Sweep.watch_neighbors(edit self, below: Strand?, above: Strand?) {
+  spec swap = swap_of(below, above)
+
+  claim identical(self, Sweep { ..old self, events: @events })
+  claim is_queued(@events.ranks(), swap)
+  claim every rank in (old @events).ranks() { @events.ranks().has(rank) }
+  claim every rank in @events.ranks() { rank == swap or (old @events).ranks().has(rank) }
+
   lower = below?.span else return
   upper = above?.span else return
+  proof unfold swap_rank(lower, upper)
   if upper.turn_to(lower) > 0 and geometry.crosses(lower, upper) {
     @events.add(geometry.crossing_of(lower, upper))
   }
