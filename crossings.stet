@@ -2,11 +2,13 @@
 
 pub module
 
+part crossings_proofs
+
 import ./core/fraction
 import ./core/geometry { Span }
 import ./core/meetings
 import ./core/pairs
-import ./core/points
+import ./core/points { Rational }
 import ./core/stretches
 import ./core/sweep { Stop, Sweep }
 
@@ -48,8 +50,43 @@ fn checked_point(pair: (Int, Int)) -> Point {
   Point { x, y }
 }
 
+// What it means for a point to be on a segment: it's on the segment's line, and inside its box.
+spec fn Segment.holds(self, p: Rational) -> Bool {
+  opaque
+  (a, b) = (@start, @end)
+  p.scale > 0
+    and (b.x - a.x) * (p.y - a.y * p.scale) == (b.y - a.y) * (p.x - a.x * p.scale)
+    and min(a.x, b.x) * p.scale <= p.x <= max(a.x, b.x) * p.scale
+    and min(a.y, b.y) * p.scale <= p.y <= max(a.y, b.y) * p.scale
+}
+
+spec fn Segment.ends_at(self, p: Rational) -> Bool { p.is_point(@start) or p.is_point(@end) }
+
 // Returns what two segments share, or none if they're apart.
 pub fn Segment.contact(self, other: Segment<Label>) -> Contact? {
+  // It has every point that's on both segments, and no other.
+  claim every p: Rational {
+    (@holds(p) and other.holds(p)) == geometry.includes(result, p)
+  } by {
+    span_holds_the_same(self, p)
+    span_holds_the_same(other, p)
+    geometry.contact_is_what_is_shared(@span(), other.span(), p)
+  }
+
+  // A crossing is at no end, a touch is at one, and an overlap has some length.
+  claim every p: Rational {
+    if result is some(:crossing(_)) and @holds(p) and other.holds(p) {
+      not @ends_at(p) and not other.ends_at(p)
+    }
+  } by {
+    span_holds_the_same(self, p)
+    span_holds_the_same(other, p)
+    geometry.crossing_is_at_no_end(@span(), other.span(), p)
+  }
+
+  claim if result is some(:touch(point)) { [@start, @end, other.start, other.end].has(point) }
+  claim if result is some(:overlap(first, last)) { first < last }
+
   geometry.contact(@span(), other.span())
 }
 
@@ -84,6 +121,10 @@ pub fn find<Label>(segments: [Segment<Label>]) -> Report<Label> {
     decreases points.final_rank() - line.passed()
 
     if meeting_at(stop, segments) is some(meeting) { found.push(meeting) }
+    prove every it in stop.leaving { it.span.has_length() } by {
+      prove stop.leaving.count_of(it) > 0
+    }
+
     collector.visit(stop)
   }
 
@@ -102,12 +143,40 @@ pub data Pair<Label> { first: Member<Label>, second: Member<Label>, contact: Con
 // Finds each pair of segments that meet, ordered by their first index and then by their second.
 // A thousand segments through one point make half a million pairs, where `find` has one meeting.
 pub fn find_pairs<Label>(segments: [Segment<Label>]) -> List<Pair<Label>> {
-  pairs.meeting_pairs(segments.map(segment => segment.span())).map(((a, b)) => Pair {
+  // No pair is made up, and each has its own segments' labels and contact.
+  claim every pair in result {
+    pair.first.is_of(segments)
+      and pair.second.is_of(segments)
+      and pair.first.index < pair.second.index
+      and segments[pair.first.index].contact(segments[pair.second.index]) == pair.contact
+  }
+
+  // No pair is missed.
+  claim every j in 0..segments.size {
+    every i in 0..j {
+      if segments[i].contact(segments[j]) is not none {
+        any pair in result { pair.indexes() == (i, j) }
+      }
+    }
+  }
+
+  // They're in order, so none comes twice.
+  claim result.sorted((a, b) => a.indexes() < b.indexes())
+    and result.all_distinct(pair => pair.indexes())
+
+  spans = segments.map(segment => segment.span())
+  found = pairs.meeting_pairs(spans)
+  found.map(((a, b)) => Pair {
     first: member_at(a, segments),
     second: member_at(b, segments),
-    contact: segments[a].contact(segments[b])
-      else panic("segments at the same stop share its point"),
+    contact: segments[a].contact(segments[b]) else never,
   })
+}
+
+spec fn Pair.indexes(self) -> (Int, Int) { (@first.index, @second.index) }
+
+spec fn Member.is_of(self, segments: [Segment<Label>]) -> Bool {
+  @index < segments.size and identical(@label, segments[@index].label)
 }
 
 fn member_at<Label>(index: Size, segments: [Segment<Label>]) -> Member<Label> {

@@ -36,6 +36,10 @@ internal spec fn Contact.holds(self, p: Rational) -> Bool {
   }
 }
 
+pub spec fn includes(found: Contact?, p: Rational) -> Bool {
+  found is some(shared) and shared.holds(p)
+}
+
 pub fn span_between(a: Point, b: Point) -> Span {
   claim (result.start == a and result.end == b) or (result.start == b and result.end == a)
 

@@ -300,3 +300,16 @@ pub proof fn contact_start_seen_at(a: Span, b: Span, at: Position) {
     points.ranks_are_in_order(at, contact_start(a, b))
   }
 }
+
+pub proof fn contact_starts_here(a: Span, b: Span, at: Position) {
+  claim (meet(a, b) and contact_start(a, b).rank() == at.rank())
+    == (a.reaches(at) and b.reaches(at) and look_newly_met(a, b, at))
+
+  if meet(a, b) and contact_start(a, b).rank() == at.rank() {
+    both_reach_contact_start(a, b)
+    same_rank_is_reached(a, at, contact_start(a, b))
+    same_rank_is_reached(b, at, contact_start(a, b))
+  }
+
+  if a.reaches(at) and b.reaches(at) { contact_start_seen_at(a, b, at) }
+}

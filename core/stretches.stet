@@ -19,13 +19,18 @@ pub fn Collector.new(segment_count: Size) -> Collector {
 }
 
 pub fn Collector.visit(edit self, stop: Stop) {
+  proved require every strand in stop.leaving { strand.span.has_length() }
+
   // A stretch only starts or ends where a segment does, which is never between the grid's points.
   here = stop.position.floor
   if not stop.position.is_at(here) { return }
 
-  sweep.each_bundle(stop.leaving, (first, last) => {
+  var first: Size = 0
+  while first < stop.leaving.size {
+    last = sweep.bundle_end(stop.leaving, first)
     if last - first > 1 { @follow(here, stop.leaving[first..last]) }
-  })
+    first = last
+  }
 }
 
 // Takes the strands that leave a point in one direction, and starts a stretch if they're not the

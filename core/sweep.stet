@@ -311,14 +311,28 @@ fn Sweep.watch_neighbors(edit self, below: Strand?, above: Strand?) {
   }
 }
 
-// Takes strands that leave or reach one point, in order of steepness, and calls `visit` with the
-// range of each bundle, which is a run of strands that have the same direction.
-pub fn each_bundle(strands: [Strand], visit: fn(Size, Size)) {
-  var first = 0
-  for next in 1..=strands.size {
-    if next == strands.size or strands[first].span.turn_to(strands[next].span) != 0 {
-      visit(first, next)
-      first = next
-    }
+// Takes strands that leave or reach one point, in order of steepness. Returns the end of the bundle
+// that begins at `first`, where a bundle is a run of strands that have the same direction.
+pub fn bundle_end(strands: [Strand], first: Size) -> Size {
+  require first < strands.size
+
+  proved require every strand in strands { strand.span.has_length() }
+  claim first < result <= strands.size
+  claim every i in first..result {
+    strands[i].span.steepness() == strands[first].span.steepness()
   }
+
+  claim result == strands.size
+    or strands[result].span.steepness() != strands[first].span.steepness()
+
+  for next in first + 1..strands.size {
+    invariant every i in first..next {
+      strands[i].span.steepness() == strands[first].span.steepness()
+    }
+
+    proof geometry.steeper_is_a_left_turn(strands[first].span, strands[next].span)
+    if strands[first].span.turn_to(strands[next].span) != 0 { return next }
+  }
+
+  strands.size
 }

@@ -565,3 +565,14 @@ proof fn join_watched(lower: [Strand], upper: [Strand], queued: [Int], passed: I
   unfold are_watched(upper, queued, passed)
   unfold are_watched(lower + upper, queued, passed)
 }
+
+pub proof fn once_each_is_distinct<T: Exact>(items: [T]) {
+  require every item in items { items.count_of(item) == 1 }
+
+  claim every j in 0..items.size {
+    every i in 0..j { not identical(items[i], items[j]) }
+  } by {
+    prove identical(items, items[..j] + items[j..])
+    prove items[..j].count_of(items[i]) > 0 and items[j..].count_of(items[j]) > 0
+  }
+}
