@@ -5,10 +5,10 @@ pub module
 part crossings_proofs
 
 import ./core/fraction
-import ./core/geometry { Span }
+import ./core/geometry { Span, Strand }
 import ./core/meetings
 import ./core/pairs
-import ./core/points { Rational }
+import ./core/points { Position, Rational }
 import ./core/stretches
 import ./core/sweep { Stop, Sweep }
 
@@ -99,6 +99,45 @@ pub data Participant<Label> { index: Size, label: read Label, ends_here: Bool }
 // that holds the point, in the order of the input.
 pub data Meeting<Label> { point: ExactPoint, kind: Kind, segments: List<Participant<Label>> }
 
+spec fn Meeting.names(self, index: Int) -> Bool {
+  any it in @segments { it.index == index }
+}
+
+spec fn Meeting.is_right(self, segments: [Segment<Label>]) -> Bool {
+  opaque
+  p = points.value_of(@point)
+  has_meeting(segments, p)
+    and (@kind == :crossing) == has_crossing(segments, p)
+    and (every index, segment in segments { @names(index) == segment.holds(p) })
+    and @segments.strictly_sorted((a, b) => a.index < b.index)
+    and every it in @segments {
+      it.index < segments.size
+        and identical(it.label, segments[it.index].label)
+        and it.ends_here == segments[it.index].ends_at(p)
+    }
+}
+
+// Whether some two of the segments share this point and no other.
+spec fn has_meeting<Label>(segments: [Segment<Label>], p: Rational) -> Bool {
+  any i, a in segments {
+    any j, b in segments {
+      i != j and a.holds(p) and b.holds(p) and cross_or_touch(a, b)
+    }
+  }
+}
+
+spec fn has_crossing<Label>(segments: [Segment<Label>], p: Rational) -> Bool {
+  any a in segments {
+    any b in segments {
+      a.holds(p) and b.holds(p) and a.contact(b) is some(:crossing(_))
+    }
+  }
+}
+
+spec fn cross_or_touch<Label>(a: Segment<Label>, b: Segment<Label>) -> Bool {
+  a.contact(b) is some(:crossing(_) | :touch(_))
+}
+
 // A segment in a stretch or a pair. `index` is its position in the input, which its label is
 // borrowed from.
 pub data Member<Label> { index: Size, label: read Label }
@@ -114,13 +153,42 @@ pub data Report<Label> {
 
 // Finds every point where the segments meet, and every stretch that they share.
 pub fn find<Label>(segments: [Segment<Label>]) -> Report<Label> {
+  // No meeting is made up, and each is of the right kind and names just the segments through it.
+  claim every meeting in result.meetings { meeting.is_right(segments) }
+
+  // Any two segments that cross or touch are named together at a meeting.
+  claim every i, a in segments {
+    every j, b in segments {
+      if i != j and cross_or_touch(a, b) {
+        any meeting in result.meetings { meeting.names(i) and meeting.names(j) }
+      }
+    }
+  }
+
+  // The meetings are in order, so no point comes twice.
+  claim every j, later in result.meetings {
+    every i in 0..j { points.is_before(result.meetings[i].point, later.point) }
+  }
+
+  spans = segments.map(segment => segment.span())
   var found = List<Meeting<Label>>(), collector = stretches.Collector.new(segments.size)
-  var line = Sweep.new(segments.map(segment => segment.span()))
-  while line.next_stop() is some(stop) {
-    invariant line.is_valid()
+  var line = Sweep.new(spans)
+  spec var positions: List<Position> = []
+  loop {
+    invariant line.is_valid() and line.spans == spans
+    invariant are_meetings_up_to(found, positions, segments, line.passed())
     decreases points.final_rank() - line.passed()
 
-    if meeting_at(stop, segments) is some(meeting) { found.push(meeting) }
+    spec passed = line.passed()
+    stop = line.next_stop() else break
+    if meeting_at(stop, segments, proof_only(spans)) is some(meeting) {
+      proof add_meeting(found, positions, segments, spans, passed, stop.position, meeting)
+      spec positions = positions + [stop.position]
+      found.push(meeting)
+    } else {
+      proof pass_without_meeting(found, positions, segments, spans, passed, stop.position)
+    }
+
     prove every it in stop.leaving { it.span.has_length() } by {
       prove stop.leaving.count_of(it) > 0
     }
@@ -128,6 +196,7 @@ pub fn find<Label>(segments: [Segment<Label>]) -> Report<Label> {
     collector.visit(stop)
   }
 
+  proof meetings_are_complete(found, positions, segments, spans, line.passed())
   shared = collector.finish().map(stretch => Stretch {
     start: stretch.start,
     end: stretch.end,
@@ -183,12 +252,27 @@ fn member_at<Label>(index: Size, segments: [Segment<Label>]) -> Member<Label> {
   Member { index, label: segments[index].label }
 }
 
-fn meeting_at<Label>(stop: Stop, segments: [Segment<Label>]) -> Meeting<Label>? {
+fn meeting_at<Label>(
+  stop: Stop,
+  segments: [Segment<Label>],
+  spans: ProofOnly<List<Span>>,
+) -> Meeting<Label>? {
   from segments
 
+  proved require are_spans_of(spans, segments), stop.is_right(spans)
+  claim (result is not none) == has_meeting(segments, points.value_of(stop.position.exact()))
+  claim if result is some(meeting) {
+    meeting.point == stop.position.exact() and meeting.is_right(segments)
+  }
+
   var strands = stop.arriving + stop.starting
+  proof all_are_at_stop(stop, spans)
+  proof kind_is_right(strands, stop.position, segments, spans)
   kind = try meetings.kind_at(stop.position, strands)
+
+  spec unsorted = strands
   strands.sort_by_int(strand => strand.index)
+  proof names_are_right(strands, unsorted, stop.position, segments, spans)
   participants = strands.map(strand => Participant {
     index: strand.index,
     label: segments[strand.index].label,

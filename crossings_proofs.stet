@@ -7,3 +7,258 @@ proof fn span_holds_the_same<Label>(segment: Segment<Label>, p: Rational) {
 
   unfold segment.holds(p)
 }
+
+spec fn are_spans_of<Label>(spans: [Span], segments: [Segment<Label>]) -> Bool {
+  spans.size == segments.size
+    and spans.size <= 1 << 56
+    and every i in 0..spans.size { spans[i] == segments[i].span() }
+}
+
+// What's true of a segment at an exact point is true of its span at the sweep's position.
+proof fn seen_from_position<Label>(segments: [Segment<Label>], spans: [Span], at: Position) {
+  require are_spans_of(spans, segments)
+
+  spec p = points.value_of(at.exact())
+
+  claim every i, segment in segments {
+    segment.holds(p) == spans[i].reaches(at) and segment.ends_at(p) == spans[i].has_end_at(at)
+  } by {
+    span_holds_the_same(segment, p)
+    geometry.exact_is_the_same_point(spans[i], at)
+  }
+}
+
+proof fn all_are_at_stop(stop: Stop, spans: [Span]) {
+  require stop.is_right(spans)
+
+  claim sweep.lists(stop.arriving + stop.starting, spans, span => span.reaches(stop.position))
+
+  prove every it: Strand {
+    (stop.arriving + stop.starting).count_of(it)
+      == if sweep.is_strand(spans, it) and it.span.reaches(stop.position) { 1 } else { 0 }
+  } by {
+    geometry.reaches_its_ends(it.span, stop.position)
+  }
+}
+
+proof fn kind_is_right<Label>(
+  strands: [Strand],
+  at: Position,
+  segments: [Segment<Label>],
+  spans: [Span],
+) {
+  require are_spans_of(spans, segments), sweep.lists(strands, spans, span => span.reaches(at))
+
+  spec p = points.value_of(at.exact())
+
+  claim (meetings.kind_at(at, strands) is not none) == has_meeting(segments, p)
+  claim (meetings.kind_at(at, strands) == some(Kind.crossing)) == has_crossing(segments, p)
+
+  seen_from_position(segments, spans, at)
+  sweep.listed_strands(strands, spans, span => span.reaches(at))
+  prove every it in strands { it.span.holds(at.value()) } by {
+    geometry.reaches_is_holds(it.span, at)
+  }
+
+  meetings.takes_two_strands(at, strands)
+
+  // Each pair of strands is a pair of segments through the point.
+  spec point = points.value_of(at.exact())
+  prove every a in strands {
+    every b in strands {
+      (if a.index != b.index
+          and geometry.contact(a.span, b.span) is some(:crossing(_) | :touch(_)) {
+        has_meeting(segments, point)
+      })
+        and (if geometry.contact(a.span, b.span) is some(:crossing(_)) {
+          has_crossing(segments, point)
+        })
+    }
+  } by {
+    prove segments[a.index].holds(point) and segments[b.index].holds(point)
+    prove segments[a.index].contact(segments[b.index]) == geometry.contact(a.span, b.span)
+  }
+
+  // And the reverse.
+  prove every i, a in segments {
+    every j, b in segments {
+      if a.holds(point) and b.holds(point) {
+        (if i != j and cross_or_touch(a, b) { meetings.kind_at(at, strands) is not none })
+          and (if a.contact(b) is some(:crossing(_)) {
+            meetings.kind_at(at, strands) == some(Kind.crossing)
+          })
+      }
+    }
+  } by {
+    prove strands.has(sweep.strand_at(spans, i)) and strands.has(sweep.strand_at(spans, j))
+    prove a.contact(b) == geometry.contact(spans[i], spans[j])
+  }
+}
+
+proof fn names_are_right<Label>(
+  strands: [Strand],
+  unsorted: [Strand],
+  at: Position,
+  segments: [Segment<Label>],
+  spans: [Span],
+) {
+  require are_spans_of(spans, segments), sweep.lists(unsorted, spans, span => span.reaches(at))
+  require is_permutation(strands, unsorted), strands.sorted((a, b) => a.index < b.index)
+
+  spec p = points.value_of(at.exact())
+
+  claim every index, segment in segments {
+    segment.holds(p) == any it in strands { it.index == index }
+  }
+
+  claim strands.strictly_sorted((a, b) => a.index < b.index)
+  claim every it in strands {
+    it.index < segments.size and it.span.has_end_at(at) == segments[it.index].ends_at(p)
+  }
+
+  seen_from_position(segments, spans, at)
+  prove every it: Strand { strands.count_of(it) == unsorted.count_of(it) } by {
+    permutation_count_of(strands, unsorted, it)
+  }
+
+  sweep.listed_strands(strands, spans, span => span.reaches(at))
+}
+
+// Whether `found` is right for the part of the plane that the sweep has passed.
+spec fn are_meetings_up_to<Label>(
+  found: [Meeting<Label>],
+  positions: [Position],
+  segments: [Segment<Label>],
+  passed: Int,
+) -> Bool {
+  opaque
+  positions.size == found.size
+    and (every k, at in positions { at.rank() <= passed and found[k].point == at.exact() })
+    and positions.strictly_sorted((a, b) => a.rank() < b.rank())
+    and (every meeting in found { meeting.is_right(segments) })
+    and every i in 0..segments.size {
+      every j in 0..segments.size {
+        if is_due(segments, i, j, passed) { are_named(found, i, j) }
+      }
+    }
+}
+
+// Whether two segments cross or touch at a point that the sweep has passed.
+spec fn is_due<Label>(segments: [Segment<Label>], i: Int, j: Int, passed: Int) -> Bool {
+  opaque
+
+  require 0 <= i < segments.size, 0 <= j < segments.size
+
+  claim if result { passed >= 0 }
+
+  i != j
+    and cross_or_touch(segments[i], segments[j])
+    and geometry.contact_start(segments[i].span(), segments[j].span()).rank() <= passed
+}
+
+spec fn are_named<Label>(found: [Meeting<Label>], i: Int, j: Int) -> Bool {
+  any meeting in found { meeting.names(i) and meeting.names(j) }
+}
+
+// Two segments that have come due since the last stop meet at this one.
+proof fn due_here<Label>(segments: [Segment<Label>], spans: [Span], passed: Int, at: Position) {
+  require are_spans_of(spans, segments), sweep.is_quiet(spans, passed, at.rank())
+
+  spec p = points.value_of(at.exact())
+
+  claim every i in 0..segments.size {
+    every j in 0..segments.size {
+      if is_due(segments, i, j, at.rank()) and not is_due(segments, i, j, passed) {
+        segments[i].holds(p) and segments[j].holds(p) and has_meeting(segments, p)
+      }
+    }
+  } by {
+    unfold is_due(segments, i, j, at.rank())
+    unfold is_due(segments, i, j, passed)
+    prove geometry.meet(spans[i], spans[j])
+    geometry.contact_starts_here(spans[i], spans[j], at)
+    seen_from_position(segments, spans, at)
+  }
+}
+
+proof fn add_meeting<Label>(
+  found: [Meeting<Label>],
+  positions: [Position],
+  segments: [Segment<Label>],
+  spans: [Span],
+  passed: Int,
+  at: Position,
+  meeting: Meeting<Label>,
+) {
+  require are_spans_of(spans, segments), are_meetings_up_to(found, positions, segments, passed)
+  require passed < at.rank(), sweep.is_quiet(spans, passed, at.rank())
+  require meeting.point == at.exact(), meeting.is_right(segments)
+
+  claim are_meetings_up_to(found + [meeting], positions + [at], segments, at.rank())
+
+  unfold are_meetings_up_to(found, positions, segments, passed)
+  unfold are_meetings_up_to(found + [meeting], positions + [at], segments, at.rank())
+  due_here(segments, spans, passed, at)
+  prove every i, segment in segments {
+    meeting.names(i) == segment.holds(points.value_of(at.exact()))
+  } by {
+    unfold meeting.is_right(segments)
+  }
+}
+
+proof fn pass_without_meeting<Label>(
+  found: [Meeting<Label>],
+  positions: [Position],
+  segments: [Segment<Label>],
+  spans: [Span],
+  passed: Int,
+  at: Position,
+) {
+  require are_spans_of(spans, segments), are_meetings_up_to(found, positions, segments, passed)
+  require passed < at.rank(), sweep.is_quiet(spans, passed, at.rank())
+  require not has_meeting(segments, points.value_of(at.exact()))
+
+  claim are_meetings_up_to(found, positions, segments, at.rank())
+
+  unfold are_meetings_up_to(found, positions, segments, passed)
+  unfold are_meetings_up_to(found, positions, segments, at.rank())
+  due_here(segments, spans, passed, at)
+}
+
+proof fn meetings_are_complete<Label>(
+  found: [Meeting<Label>],
+  positions: [Position],
+  segments: [Segment<Label>],
+  spans: [Span],
+  passed: Int,
+) {
+  require are_spans_of(spans, segments), are_meetings_up_to(found, positions, segments, passed)
+  require sweep.is_quiet(spans, passed, points.final_rank())
+
+  claim every meeting in found { meeting.is_right(segments) }
+  claim every i, a in segments {
+    every j, b in segments {
+      if i != j and cross_or_touch(a, b) { are_named(found, i, j) }
+    }
+  }
+
+  claim every j, later in found {
+    every i in 0..j { points.is_before(found[i].point, later.point) }
+  }
+
+  unfold are_meetings_up_to(found, positions, segments, passed)
+  prove every i, a in segments {
+    every j, b in segments {
+      if i != j and cross_or_touch(a, b) { is_due(segments, i, j, passed) }
+    }
+  } by {
+    prove geometry.meet(spans[i], spans[j])
+    unfold is_due(segments, i, j, passed)
+  }
+
+  prove every j, later in found {
+    every i in 0..j { points.is_before(found[i].point, later.point) }
+  } by {
+    points.exact_keeps_order(positions[i], positions[j])
+  }
+}

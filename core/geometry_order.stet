@@ -126,6 +126,25 @@ pub proof fn same_rank_is_reached(span: Span, p: Position, q: Position) {
   reaches_is_holds(span, p)
 }
 
+// Putting a position in lowest terms doesn't move it onto or off a span, or its ends.
+pub proof fn exact_is_the_same_point(span: Span, at: Position) {
+  spec p = points.value_of(at.exact())
+
+  claim span.holds(p) == span.reaches(at)
+  claim (p.is_point(span.start) or p.is_point(span.end)) == span.has_end_at(at)
+
+  spec q = points.value_of(at.exact())
+  prove q.scale > 0 and q.is_exact(at.exact()) by { unfold points.value_of(at.exact()) }
+  same_as_exact(q, at.value(), at.exact())
+  reaches_is_holds(span, at)
+  if span.holds(q) { same_is_held(span, at.value(), q) }
+  if span.holds(at.value()) { same_is_held(span, q, at.value()) }
+  if q.is_point(span.start) { same_as_point(at.value(), q, span.start) }
+  if q.is_point(span.end) { same_as_point(at.value(), q, span.end) }
+  if at.is_at(span.start) { same_as_point(q, at.value(), span.start) }
+  if at.is_at(span.end) { same_as_point(q, at.value(), span.end) }
+}
+
 // Where a lower span rises through an upper one, or beyond every point if it doesn't.
 pub spec fn swap_rank(lower: Span, upper: Span) -> Int {
   opaque

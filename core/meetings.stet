@@ -9,7 +9,7 @@ pub type Kind =
   | crossing  // Some two of the segments cross here.
   | touch     // Some two touch here, and no two cross.
 
-spec fn all_hold(position: Position, strands: [Strand]) -> Bool {
+pub spec fn all_hold(position: Position, strands: [Strand]) -> Bool {
   every strand in strands { strand.span.holds(position.value()) }
 }
 
@@ -75,6 +75,33 @@ pub proof fn order_is_ignored(position: Position, strands: [Strand], shuffled: [
   claim kind_at(position, strands) == kind_at(position, shuffled)
 
   prove every strand in shuffled { strands.has(strand) }
+}
+
+// There's a meeting exactly when two different strands cross or touch.
+pub proof fn takes_two_strands(position: Position, strands: [Strand]) {
+  require all_hold(position, strands), strands.all_distinct(strand => strand.index)
+
+  claim (kind_at(position, strands) is not none) == any a in strands {
+    any b in strands {
+      a.index != b.index and contact(a.span, b.span) is some(:crossing(_) | :touch(_))
+    }
+  }
+
+  prove every a in strands {
+    every b in strands { contact(a.span, b.span) is not none }
+  } by {
+    geometry.contact_seen_at(a.span, b.span, position)
+  }
+
+  // A strand that doesn't overlap itself has no length, so it touches all the others.
+  pairs_are_as_they_look(position, strands)
+  if strands.size >= 2 {
+    prove every a in strands {
+      look_overlapped(a.span, a.span, position)
+        or not (look_overlapped(a.span, strands[0].span, position)
+          or look_overlapped(a.span, strands[1].span, position))
+    }
+  }
 }
 
 proof fn pairs_are_as_they_look(position: Position, strands: [Strand]) {

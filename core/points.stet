@@ -38,6 +38,21 @@ pub spec fn Rational.is_exact(self, point: ExactPoint) -> Bool {
     and @y * point.y.denominator == point.y.numerator() * @scale
 }
 
+pub spec fn value_of(point: ExactPoint) -> Rational {
+  opaque
+  Rational {
+    x: point.x.numerator() * point.y.denominator,
+    y: point.y.numerator() * point.x.denominator,
+    scale: point.x.denominator * point.y.denominator,
+  }
+}
+
+// Whether one point comes before another, by x and then by y.
+pub spec fn is_before(a: ExactPoint, b: ExactPoint) -> Bool {
+  opaque
+  a.x.compare(b.x) < 0 or (a.x == b.x and a.y.compare(b.y) < 0)
+}
+
 // The sweep's form of an exact point, at `(floor.x + x_rest / scale, floor.y + y_rest / scale)`.
 // Sharing one denominator keeps products small, and not reducing it saves time. So `==` can miss
 // that two positions are the same point: use `compare`.
@@ -120,4 +135,33 @@ pub fn Position.exact(self) -> ExactPoint {
     x: fraction.mixed(@floor.x, @x_rest, @scale),
     y: fraction.mixed(@floor.y, @y_rest, @scale),
   }
+}
+
+pub proof fn exact_keeps_order(a: Position, b: Position) {
+  require a.rank() < b.rank()
+
+  claim is_before(a.exact(), b.exact())
+
+  spec (p, q) = (a.exact(), b.exact())
+  ranks_are_in_order(a, b)
+  same_values_compare_alike(p.x, a.value().x, a.scale, q.x, b.value().x, b.scale)
+  same_values_compare_alike(p.y, a.value().y, a.scale, q.y, b.value().y, b.scale)
+  fraction.equal_means_same_value(p.x, q.x)
+}
+
+proof fn same_values_compare_alike(
+  f: Fraction,
+  m: Int,
+  m_scale: Int,
+  g: Fraction,
+  n: Int,
+  n_scale: Int,
+) {
+  require m_scale > 0, m * f.denominator == f.numerator() * m_scale
+  require n_scale > 0, n * g.denominator == g.numerator() * n_scale
+
+  claim f.compare(g) == sign_of(m * n_scale - n * m_scale)
+
+  prove (m * n_scale - n * m_scale) * (f.denominator * g.denominator)
+    == (f.numerator() * g.denominator - g.numerator() * f.denominator) * (m_scale * n_scale)
 }

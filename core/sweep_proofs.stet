@@ -576,3 +576,23 @@ pub proof fn once_each_is_distinct<T: Exact>(items: [T]) {
     prove items[..j].count_of(items[i]) > 0 and items[j..].count_of(items[j]) > 0
   }
 }
+
+// What `lists` says about the items themselves.
+pub proof fn listed_strands(strands: [Strand], spans: [Span], passes: fn(Span) -> Bool) {
+  require lists(strands, spans, passes), spans.size <= 1 << 56
+
+  claim every it in strands { is_strand(spans, it) and passes(it.span) } by {
+    prove strands.count_of(it) > 0
+  }
+
+  claim every i, span in spans {
+    if passes(span) { strands.has(strand_at(spans, i)) }
+  } by {
+    prove strands.count_of(strand_at(spans, i)) == 1
+  }
+
+  claim strands.all_distinct(it => it.index) by {
+    prove every it in strands { strands.count_of(it) == 1 }
+    once_each_is_distinct(strands)
+  }
+}
