@@ -2,6 +2,8 @@
 
 pub module
 
+must not panic
+
 part crossings_proofs
 
 import ./core/fraction
@@ -58,6 +60,10 @@ spec fn Segment.holds(self, p: Rational) -> Bool {
     and (b.x - a.x) * (p.y - a.y * p.scale) == (b.y - a.y) * (p.x - a.x * p.scale)
     and min(a.x, b.x) * p.scale <= p.x <= max(a.x, b.x) * p.scale
     and min(a.y, b.y) * p.scale <= p.y <= max(a.y, b.y) * p.scale
+}
+
+spec fn Segment.holds_point(self, point: Point) -> Bool {
+  @holds(Rational { x: point.x, y: point.y, scale: 1 })
 }
 
 spec fn Segment.ends_at(self, p: Rational) -> Bool { p.is_point(@start) or p.is_point(@end) }
@@ -146,6 +152,37 @@ pub data Member<Label> { index: Size, label: read Label }
 // before `end`, and `segments` is in the order of the input.
 pub data Stretch<Label> { start: Point, end: Point, segments: List<Member<Label>> }
 
+spec fn Stretch.names(self, index: Int) -> Bool {
+  any it in @segments { it.index == index }
+}
+
+// It names the segments that hold both of its ends, and no other overlaps any part of it.
+spec fn Stretch.is_right(self, segments: [Segment<Label>]) -> Bool {
+  opaque
+  @start < @end
+    and @segments.size >= 2
+    and @segments.strictly_sorted((a, b) => a.index < b.index)
+    and (every it in @segments { it.is_of(segments) })
+    and every index, segment in segments {
+      @names(index) == (segment.holds_point(@start) and segment.holds_point(@end))
+        and @names(index) == geometry.overlap(segment.span(), Span { start: @start, end: @end })
+    }
+}
+
+// Stretches are in order. Two that name the same segment share at most an end, and then something
+// joins or leaves there.
+spec fn Stretch.leads(self, later: Stretch<Label>) -> Bool {
+  opaque
+  (@start, @end) < (later.start, later.end)
+    and if any it in @segments { later.names(it.index) } {
+      @end < later.start
+        or (@end == later.start
+          and any it in @segments + later.segments { @names(it.index) != later.names(it.index) })
+    } else {
+      true
+    }
+}
+
 pub data Report<Label> {
   meetings: List<Meeting<Label>>,   // Ordered by x, and then by y.
   stretches: List<Stretch<Label>>,  // Ordered by their starts, and then by their ends.
@@ -170,12 +207,30 @@ pub fn find<Label>(segments: [Segment<Label>]) -> Report<Label> {
     every i in 0..j { points.is_before(result.meetings[i].point, later.point) }
   }
 
+  // No stretch is made up, repeated or split for no reason.
+  claim every stretch in result.stretches { stretch.is_right(segments) }
+  claim every j, later in result.stretches {
+    every i in 0..j { result.stretches[i].leads(later) }
+  }
+
+  // Where two segments overlap, stretches that name both run all the way from one end to the other.
+  claim every i, a in segments {
+    every j, b in segments {
+      every point: Point {
+        if i != j and a.contact(b) is some(:overlap(first, last)) and first <= point < last {
+          any it in result.stretches { it.names(i) and it.names(j) and it.start <= point < it.end }
+        }
+      }
+    }
+  }
+
   spans = segments.map(segment => segment.span())
-  var found = List<Meeting<Label>>(), collector = stretches.Collector.new(segments.size)
+  var found = List<Meeting<Label>>(), collector = stretches.Collector.new(spans)
   var line = Sweep.new(spans)
   spec var positions: List<Position> = []
   loop {
     invariant line.is_valid() and line.spans == spans
+    invariant collector.has_reached(line.passed() + 1) and collector.spans == spans
     invariant are_meetings_up_to(found, positions, segments, line.passed())
     decreases points.final_rank() - line.passed()
 
@@ -189,21 +244,22 @@ pub fn find<Label>(segments: [Segment<Label>]) -> Report<Label> {
       proof pass_without_meeting(found, positions, segments, spans, passed, stop.position)
     }
 
-    prove every it in stop.leaving { it.span.has_length() } by {
-      prove stop.leaving.count_of(it) > 0
-    }
-
+    proof stretches.skip_quiet(collector, passed, stop.rank())
     collector.visit(stop)
   }
 
   proof meetings_are_complete(found, positions, segments, spans, line.passed())
-  shared = collector.finish().map(stretch => Stretch {
-    start: stretch.start,
-    end: stretch.end,
-    segments: stretch.indexes.map(index => member_at(index, segments)),
-  })
+  proof stretches.skip_quiet(collector, line.passed(), points.final_rank())
+  shared = collector.finish()
+  prove every it in shared {
+    every index in it.indexes { index < segments.size }
+  } by {
+    unfold it.is_right(spans)
+  }
 
-  Report { meetings: found, stretches: shared }
+  labeled = shared.map(stretch => stretch_of(stretch, segments))
+  proof labels_change_nothing(labeled, shared, segments, spans)
+  Report { meetings: found, stretches: labeled }
 }
 
 // Two segments that meet. `first` is the one that's earlier in the input.
@@ -249,6 +305,8 @@ spec fn Member.is_of(self, segments: [Segment<Label>]) -> Bool {
 }
 
 fn member_at<Label>(index: Size, segments: [Segment<Label>]) -> Member<Label> {
+  proved require index < segments.size
+
   Member { index, label: segments[index].label }
 }
 
@@ -280,4 +338,14 @@ fn meeting_at<Label>(
   })
 
   Meeting { point: stop.position.exact(), kind, segments: participants }
+}
+
+fn stretch_of<Label>(shared: stretches.Shared, segments: [Segment<Label>]) -> Stretch<Label> {
+  from segments
+
+  proved require every index in shared.indexes { index < segments.size }
+  claim is_labeled(result, shared, segments)
+
+  members = shared.indexes.map(index => member_at(index, segments))
+  Stretch { start: shared.start, end: shared.end, segments: members }
 }

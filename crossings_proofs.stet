@@ -262,3 +262,89 @@ proof fn meetings_are_complete<Label>(
     points.exact_keeps_order(positions[i], positions[j])
   }
 }
+
+spec fn is_labeled<Label>(
+  stretch: Stretch<Label>,
+  shared: stretches.Shared,
+  segments: [Segment<Label>],
+) -> Bool {
+  stretch.start == shared.start
+    and stretch.end == shared.end
+    and stretch.segments.size == shared.indexes.size
+    and every k, it in stretch.segments { it.index == shared.indexes[k] and it.is_of(segments) }
+}
+
+proof fn labeled_is_right<Label>(
+  stretch: Stretch<Label>,
+  shared: stretches.Shared,
+  segments: [Segment<Label>],
+  spans: [Span],
+) {
+  require are_spans_of(spans, segments),
+    is_labeled(stretch, shared, segments),
+    shared.is_right(spans)
+
+  claim stretch.is_right(segments)
+
+  unfold shared.is_right(spans)
+  unfold stretch.is_right(segments)
+  prove every index in 0..segments.size { stretch.names(index) == shared.indexes.has(index) }
+  prove every index, segment in segments {
+    every point in [shared.start, shared.end] {
+      segment.holds_point(point) == spans[index].reaches(points.position_of(point))
+    }
+  } by {
+    span_holds_the_same(segment, points.position_of(point).value())
+    geometry.reaches_is_holds(spans[index], points.position_of(point))
+  }
+}
+
+proof fn labeled_leads<Label>(
+  a: Stretch<Label>,
+  b: Stretch<Label>,
+  first: stretches.Shared,
+  second: stretches.Shared,
+  segments: [Segment<Label>],
+  spans: [Span],
+) {
+  require is_labeled(a, first, segments),
+    is_labeled(b, second, segments),
+    first.leads(second),
+    second.is_right(spans)
+
+  claim a.leads(b)
+
+  prove second.start < second.end by { unfold second.is_right(spans) }
+  prove every index: Size {
+    a.names(index) == first.indexes.has(index) and b.names(index) == second.indexes.has(index)
+  }
+
+  unfold a.leads(b)
+}
+
+proof fn labels_change_nothing<Label>(
+  labeled: [Stretch<Label>],
+  shared: [stretches.Shared],
+  segments: [Segment<Label>],
+  spans: [Span],
+) {
+  require are_spans_of(spans, segments), labeled.size == shared.size
+  require every k, it in shared { it.is_right(spans) and is_labeled(labeled[k], it, segments) }
+  require every j, later in shared {
+    every i in 0..j { shared[i].leads(later) }
+  }
+
+  claim every k, it in labeled { it.is_right(segments) } by {
+    labeled_is_right(it, shared[k], segments, spans)
+  }
+
+  claim every j, later in labeled {
+    every i in 0..j { labeled[i].leads(later) }
+  } by {
+    labeled_leads(labeled[i], later, shared[i], shared[j], segments, spans)
+  }
+
+  claim every k, it in shared {
+    every index in it.indexes { labeled[k].names(index) }
+  }
+}

@@ -27,6 +27,9 @@ pub spec fn Span.reaches(self, position: Position) -> Bool {
 // A whole number that grows with the slope, and is the same only for spans that are parallel.
 pub spec fn Span.steepness(self) -> Int {
   opaque
+
+  claim 0 <= result <= 1 << 100
+
   if @dx() == 0 { 1 << 100 } else { (@dy() + @dx() * (1 << 31)) * (1 << 62) / @dx() }
 }
 
@@ -331,4 +334,85 @@ pub proof fn contact_starts_here(a: Span, b: Span, at: Position) {
   }
 
   if a.reaches(at) and b.reaches(at) { contact_start_seen_at(a, b, at) }
+}
+
+// A line, as two whole numbers. Spans of some length have the same one only if they're collinear.
+pub spec data Line { steepness: Int, intercept: Int }
+
+pub spec fn Span.line(self) -> Line { Line { steepness: @steepness(), intercept: @intercept() } }
+
+spec fn Span.intercept(self) -> Int {
+  opaque
+  if @dx() == 0 { @start.x } else { @raised_intercept() * (1 << 62) / @dx() }
+}
+
+// Where the span's line is at x = 0, raised so that it's never negative, times `dx`.
+spec fn Span.raised_intercept(self) -> Int {
+  @start.y * @dx() - @start.x * @dy() + @dx() * (1 << 62)
+}
+
+// A point and a direction make a line.
+pub proof fn one_line_through(a: Span, b: Span, at: Position) {
+  require a.has_length(), b.has_length(), a.clearance(at) == 0
+
+  claim (a.line() == b.line()) == (a.steepness() == b.steepness() and b.clearance(at) == 0)
+
+  steeper_is_a_left_turn(a, b)
+  unfold a.intercept()
+  unfold b.intercept()
+  unfold a.clearance(at)
+  unfold b.clearance(at)
+  if a.turn_to(b) == 0 and a.dx() > 0 {
+    spec (m, n) = (a.raised_intercept(), b.raised_intercept())
+    prove b.dx() > 0 and m >= 0 and n >= 0
+    fraction.rounding_keeps_order(m, a.dx(), n, b.dx(), 1 << 62)
+    fraction.rounding_keeps_order(n, b.dx(), m, a.dx(), 1 << 62)
+    prove a.dx() * b.clearance(at) - b.dx() * a.clearance(at)
+      == (m * b.dx() - n * a.dx()) * at.scale - a.turn_to(b) * at.value().x
+    prove (a.intercept() == b.intercept()) == (m * b.dx() == n * a.dx())
+    prove (m * b.dx() == n * a.dx()) == (b.clearance(at) == 0)
+  } else if a.turn_to(b) == 0 {
+    prove a.dx() == 0 and b.dx() == 0 and a.dy() > 0 and b.dy() > 0
+    prove at.value().x == a.start.x * at.scale
+    prove (b.clearance(at) == 0) == (at.value().x == b.start.x * at.scale)
+  }
+}
+
+// So do two points.
+pub proof fn one_line_through_ends(a: Span, b: Span) {
+  require a.has_length(), b.has_length()
+
+  claim (a.line() == b.line())
+    == (b.clearance(points.position_of(a.start)) == 0
+      and b.clearance(points.position_of(a.end)) == 0)
+
+  clearance_of_ends(a, b)
+  steeper_is_a_left_turn(a, b)
+  prove a.turn_to(b) == b.side(a.start) - b.side(a.end)
+  one_line_through(a, b, points.position_of(a.start))
+}
+
+pub spec fn overlap(a: Span, b: Span) -> Bool {
+  opaque
+  contact(a, b) is some(:overlap(_, _))
+}
+
+pub proof fn overlap_is_on_one_line(a: Span, b: Span) {
+  spec (from, to) = (max(a.start_rank(), b.start_rank()), min(a.end_rank(), b.end_rank()))
+
+  claim overlap(a, b) == (a.line() == b.line() and from < to)
+  claim if contact(a, b) is some(:overlap(first, last)) {
+    overlap(a, b) and first.rank() == from and last.rank() == to
+  }
+
+  unfold overlap(a, b)
+  points.point_ranks_are_in_order(a.start, b.start)
+  points.point_ranks_are_in_order(a.end, b.end)
+  points.point_ranks_are_in_order(max(a.start, b.start), min(a.end, b.end))
+  if a.has_length() and b.has_length() {
+    clearance_of_ends(a, b)
+    clearance_of_ends(b, a)
+    one_line_through_ends(a, b)
+    one_line_through_ends(b, a)
+  }
 }
