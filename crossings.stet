@@ -42,6 +42,7 @@ pub fn Segment.new(take label: Label, start: (Int, Int), end: (Int, Int)) -> Seg
   claim succeeds == [start.0, start.1, end.0, end.1].all(n => -1_000_000_000 <= n <= 1_000_000_000)
   claim if succeeds { (result.start.x, result.start.y) == start }
   claim if succeeds { (result.end.x, result.end.y) == end }
+  claim if succeeds { identical(result.label, old label) }
 
   Segment { label, start: checked_point(start), end: checked_point(end) }
 }
@@ -190,6 +191,8 @@ pub data Report<Label> {
 
 // Finds every point where the segments meet, and every stretch that they share.
 pub fn find<Label>(segments: [Segment<Label>]) -> Report<Label> {
+  claim terminates
+
   // No meeting is made up, and each is of the right kind and names just the segments through it.
   claim every meeting in result.meetings { meeting.is_right(segments) }
 
@@ -262,12 +265,44 @@ pub fn find<Label>(segments: [Segment<Label>]) -> Report<Label> {
   Report { meetings: found, stretches: labeled }
 }
 
+// However the segments are ordered or labeled, and whichever way round their ends are, a meeting at
+// one point is of one kind.
+pub proof fn shuffling_keeps_kinds<Label>(
+  segments: [Segment<Label>],
+  shuffled: [Segment<Label>],
+  a: Meeting<Label>,
+  b: Meeting<Label>,
+) {
+  require every it in segments {
+    any other in shuffled { it.has_ends_of(other) }
+  }
+
+  require every it in shuffled {
+    any other in segments { it.has_ends_of(other) }
+  }
+
+  require a.is_right(segments), b.is_right(shuffled), a.point == b.point
+
+  claim a.kind == b.kind
+
+  unfold a.is_right(segments)
+  unfold b.is_right(shuffled)
+  crossing_is_kept(segments, shuffled, points.value_of(a.point))
+  crossing_is_kept(shuffled, segments, points.value_of(a.point))
+}
+
+spec fn Segment.has_ends_of(self, other: Segment<Label>) -> Bool {
+  (@start, @end) == (other.start, other.end) or (@start, @end) == (other.end, other.start)
+}
+
 // Two segments that meet. `first` is the one that's earlier in the input.
 pub data Pair<Label> { first: Member<Label>, second: Member<Label>, contact: Contact }
 
 // Finds each pair of segments that meet, ordered by their first index and then by their second.
 // A thousand segments through one point make half a million pairs, where `find` has one meeting.
 pub fn find_pairs<Label>(segments: [Segment<Label>]) -> List<Pair<Label>> {
+  claim terminates
+
   // No pair is made up, and each has its own segments' labels and contact.
   claim every pair in result {
     pair.first.is_of(segments)

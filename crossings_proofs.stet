@@ -348,3 +348,26 @@ proof fn labels_change_nothing<Label>(
     every index in it.indexes { labeled[k].names(index) }
   }
 }
+
+proof fn crossing_is_kept<Label>(
+  segments: [Segment<Label>],
+  shuffled: [Segment<Label>],
+  p: Rational,
+) {
+  require every it in segments {
+    any other in shuffled { it.has_ends_of(other) }
+  }
+
+  claim if has_crossing(segments, p) { has_crossing(shuffled, p) }
+
+  prove every it in segments {
+    any other in shuffled { it.span() == other.span() and it.holds(p) == other.holds(p) }
+  } by {
+    prove every other in shuffled {
+      if it.has_ends_of(other) { it.span() == other.span() and it.holds(p) == other.holds(p) }
+    } by {
+      span_holds_the_same(it, p)
+      span_holds_the_same(other, p)
+    }
+  }
+}

@@ -24,10 +24,16 @@ internal fn mixed(whole: Int, rest: Int, denominator: Int) -> Fraction {
 pub fn Fraction.numerator(self) -> i128 { i128(@whole) * @denominator + @rest }
 
 // Returns the greatest whole number that isn't above the fraction.
-pub fn Fraction.floor(self) -> Int { @whole }
+pub fn Fraction.floor(self) -> Int {
+  claim result * @denominator <= @numerator() < (result + 1) * @denominator
+
+  @whole
+}
 
 // Returns none unless the fraction is a whole number.
 pub fn Fraction.to_int(self) -> Int? {
+  claim if result is some(n) { n * @denominator == @numerator() } else { @denominator > 1 }
+
   if @rest == 0 { @whole } else { none }
 }
 
