@@ -2,8 +2,6 @@
 
 pub module
 
-must not panic
-
 part crossings_proofs
 
 import ./core/fraction
@@ -12,7 +10,8 @@ import ./core/meetings
 import ./core/pairs
 import ./core/points { Position, Rational }
 import ./core/stretches
-import ./core/sweep { Stop, Sweep }
+import ./core/survey { Survey }
+import ./core/sweep { Stop }
 
 // No coordinate may be above this, or below its negative.
 pub const max_coordinate = points.max_coordinate
@@ -184,6 +183,22 @@ spec fn Stretch.leads(self, later: Stretch<Label>) -> Bool {
     }
 }
 
+// Whether stretches that name two segments leave no gap from one point to another.
+spec fn run_between<Label>(
+  all: [Stretch<Label>],
+  i: Int,
+  j: Int,
+  first: Point,
+  last: Point,
+) -> Bool {
+  opaque
+  every point: Point {
+    if first <= point < last {
+      any it in all { it.names(i) and it.names(j) and it.start <= point < it.end }
+    }
+  }
+}
+
 pub data Report<Label> {
   meetings: List<Meeting<Label>>,   // Ordered by x, and then by y.
   stretches: List<Stretch<Label>>,  // Ordered by their starts, and then by their ends.
@@ -191,6 +206,7 @@ pub data Report<Label> {
 
 // Finds every point where the segments meet, and every stretch that they share.
 pub fn find<Label>(segments: [Segment<Label>]) -> Report<Label> {
+  claim never panics
   claim terminates
 
   // No meeting is made up, and each is of the right kind and names just the segments through it.
@@ -219,26 +235,22 @@ pub fn find<Label>(segments: [Segment<Label>]) -> Report<Label> {
   // Where two segments overlap, stretches that name both run all the way from one end to the other.
   claim every i, a in segments {
     every j, b in segments {
-      every point: Point {
-        if i != j and a.contact(b) is some(:overlap(first, last)) and first <= point < last {
-          any it in result.stretches { it.names(i) and it.names(j) and it.start <= point < it.end }
-        }
+      if i != j and a.contact(b) is some(:overlap(first, last)) {
+        run_between(result.stretches, i, j, first, last)
       }
     }
   }
 
   spans = segments.map(segment => segment.span())
-  var found = List<Meeting<Label>>(), collector = stretches.Collector.new(spans)
-  var line = Sweep.new(spans)
+  var found = List<Meeting<Label>>(), walk = Survey.new(spans)
   spec var positions: List<Position> = []
   loop {
-    invariant line.is_valid() and line.spans == spans
-    invariant collector.has_reached(line.passed() + 1) and collector.spans == spans
-    invariant are_meetings_up_to(found, positions, segments, line.passed())
-    decreases points.final_rank() - line.passed()
+    invariant walk.spans() == spans
+    invariant are_meetings_up_to(found, positions, segments, walk.passed())
+    decreases points.final_rank() - walk.passed()
 
-    spec passed = line.passed()
-    stop = line.next_stop() else break
+    spec passed = walk.passed()
+    stop = walk.next_stop() else break
     if meeting_at(stop, segments, proof_only(spans)) is some(meeting) {
       proof add_meeting(found, positions, segments, spans, passed, stop.position, meeting)
       spec positions = positions + [stop.position]
@@ -246,20 +258,11 @@ pub fn find<Label>(segments: [Segment<Label>]) -> Report<Label> {
     } else {
       proof pass_without_meeting(found, positions, segments, spans, passed, stop.position)
     }
-
-    proof stretches.skip_quiet(collector, passed, stop.rank())
-    collector.visit(stop)
   }
 
-  proof meetings_are_complete(found, positions, segments, spans, line.passed())
-  proof stretches.skip_quiet(collector, line.passed(), points.final_rank())
-  shared = collector.finish()
-  prove every it in shared {
-    every index in it.indexes { index < segments.size }
-  } by {
-    unfold it.is_right(spans)
-  }
-
+  proof meetings_are_complete(found, positions, segments, spans, walk.passed())
+  shared = walk.finish()
+  proof indexes_are_in_range(shared, spans)
   labeled = shared.map(stretch => stretch_of(stretch, segments))
   proof labels_change_nothing(labeled, shared, segments, spans)
   Report { meetings: found, stretches: labeled }
@@ -301,6 +304,7 @@ pub data Pair<Label> { first: Member<Label>, second: Member<Label>, contact: Con
 // Finds each pair of segments that meet, ordered by their first index and then by their second.
 // A thousand segments through one point make half a million pairs, where `find` has one meeting.
 pub fn find_pairs<Label>(segments: [Segment<Label>]) -> List<Pair<Label>> {
+  claim never panics
   claim terminates
 
   // No pair is made up, and each has its own segments' labels and contact.

@@ -322,30 +322,61 @@ proof fn labeled_leads<Label>(
   unfold a.leads(b)
 }
 
+proof fn indexes_are_in_range(shared: [stretches.Shared], spans: [Span]) {
+  require stretches.are_right(shared, spans)
+
+  claim every it in shared {
+    every index in it.indexes { index < spans.size }
+  } by {
+    unfold stretches.are_right(shared, spans)
+    unfold it.is_right(spans)
+  }
+}
+
 proof fn labels_change_nothing<Label>(
   labeled: [Stretch<Label>],
   shared: [stretches.Shared],
   segments: [Segment<Label>],
   spans: [Span],
 ) {
-  require are_spans_of(spans, segments), labeled.size == shared.size
-  require every k, it in shared { it.is_right(spans) and is_labeled(labeled[k], it, segments) }
-  require every j, later in shared {
-    every i in 0..j { shared[i].leads(later) }
-  }
+  require are_spans_of(spans, segments),
+    stretches.are_right(shared, spans),
+    labeled.size == shared.size
+  require every k, it in shared { is_labeled(labeled[k], it, segments) }
 
   claim every k, it in labeled { it.is_right(segments) } by {
+    unfold stretches.are_right(shared, spans)
     labeled_is_right(it, shared[k], segments, spans)
   }
 
   claim every j, later in labeled {
     every i in 0..j { labeled[i].leads(later) }
   } by {
+    unfold stretches.are_right(shared, spans)
     labeled_leads(labeled[i], later, shared[i], shared[j], segments, spans)
   }
 
-  claim every k, it in shared {
-    every index in it.indexes { labeled[k].names(index) }
+  claim every i, a in segments {
+    every j, b in segments {
+      if i != j and a.contact(b) is some(:overlap(first, last)) {
+        run_between(labeled, i, j, first, last)
+      }
+    }
+  } by {
+    if a.contact(b) is some(:overlap(first, last)) {
+      prove geometry.contact(spans[i], spans[j]) == a.contact(b)
+      prove every point: Point {
+        if first <= point < last { stretches.is_covered(shared, i, j, point) }
+      } by {
+        unfold stretches.are_right(shared, spans)
+      }
+
+      prove every k, it in shared {
+        every index in it.indexes { labeled[k].names(index) }
+      }
+
+      unfold run_between(labeled, i, j, first, last)
+    }
   }
 }
 

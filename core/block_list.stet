@@ -3,8 +3,6 @@
 // The sweep's order changes as it moves, so it has no keys that a sorted map could use. Here the
 // items are kept in short blocks: a search is two binary searches, and a change rewrites one block.
 
-must not panic
-
 pub type BlockList<T: Plain> { blocks: List<List<T>>, block_size: Int } where block_size >= 2
   claim every block in @blocks { 1 <= block.size <= @block_size }
 
@@ -57,7 +55,7 @@ pub fn BlockList.search(self, is_before: fn(T) -> Bool) -> Place {
 }
 
 // Returns none at the end of the list.
-pub fn BlockList.item_at(self, place: Place) -> T? {
+internal fn BlockList.item_at(self, place: Place) -> T? {
   proved require @has_place(place)
   claim identical(result, @items().get(@index_of(place)))
 
@@ -66,7 +64,7 @@ pub fn BlockList.item_at(self, place: Place) -> T? {
 }
 
 // Returns none at the start of the list.
-pub fn BlockList.item_before(self, place: Place) -> T? {
+internal fn BlockList.item_before(self, place: Place) -> T? {
   proved require @has_place(place)
   claim identical(result, @items().get(@index_of(place) - 1))
 
@@ -77,7 +75,7 @@ pub fn BlockList.item_before(self, place: Place) -> T? {
 }
 
 // Returns the place that follows an item's.
-pub fn BlockList.after(self, place: Place) -> Place {
+internal fn BlockList.after(self, place: Place) -> Place {
   proved require @has_place(place), @index_of(place) < @items().size
   claim @has_place(result) and @index_of(result) == @index_of(place) + 1
 
@@ -90,7 +88,7 @@ pub fn BlockList.after(self, place: Place) -> Place {
 }
 
 // Replaces the `count` items that begin at `place`.
-pub fn BlockList.replace(edit self, place: Place, count: Size, items: [T]) {
+internal fn BlockList.replace(edit self, place: Place, count: Size, items: [T]) {
   spec before = (old self).items()
   spec index = (old self).index_of(place)
 

@@ -40,7 +40,7 @@ pub fn EventQueue.add(edit self, event: Position) {
 }
 
 // Removes the events at a position, given that there are none before it.
-pub fn EventQueue.remove_at(edit self, position: Position) {
+internal fn EventQueue.remove_at(edit self, position: Position) {
   proved require every rank in @ranks() { rank >= position.rank() }
   claim every rank in @ranks() { rank > position.rank() and (old self).ranks().has(rank) }
   claim every rank in (old self).ranks() { rank == position.rank() or @ranks().has(rank) }

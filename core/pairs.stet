@@ -1,7 +1,5 @@
 // Lists the pairs of segments that meet.
 
-must not panic
-
 import ./geometry { Span, Strand }
 import ./points
 import ./sweep { Stop, Sweep, is_strand, strand_at }

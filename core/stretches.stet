@@ -1,7 +1,5 @@
 // Gathers the stretches that segments share, as the sweep passes their ends.
 
-must not panic
-
 part stretches_proofs
 
 import ./geometry { Line, Span, Strand }
@@ -43,6 +41,26 @@ pub spec fn is_covered(found: [Shared], i: Int, j: Int, point: Point) -> Bool {
   }
 }
 
+// Whether these are all of the spans' stretches, in order.
+pub spec fn are_right(found: [Shared], spans: [Span]) -> Bool {
+  opaque
+  (every it in found { it.is_right(spans) })
+    and (every j, later in found {
+      every i in 0..j { found[i].leads(later) }
+    })
+    and every i, a in spans {
+      every j, b in spans {
+        every point: Point {
+          if i != j
+              and geometry.contact(a, b) is some(:overlap(first, last))
+              and first <= point < last {
+            is_covered(found, i, j, point)
+          }
+        }
+      }
+    }
+}
+
 pub type Collector {
   found: List<Shared> = [],
 
@@ -64,7 +82,7 @@ pub fn Collector.new(spans: [Span]) -> Collector {
   Collector { latest: List.filled(spans.size, none), spans: proof_only(spans) }
 }
 
-pub fn Collector.visit(edit self, stop: Stop) {
+internal fn Collector.visit(edit self, stop: Stop) {
   proved require @has_reached(stop.rank()), stop.has_leaving(@spans)
   claim @has_reached(stop.rank() + 1) and @spans == old @spans
 
@@ -176,30 +194,16 @@ fn Collector.unfinished_stretch(self, here: Point, bundle: [Strand]) -> Size? {
 
 // Returns the stretches, ordered by their starts and then by their ends.
 pub fn Collector.finish(take self) -> List<Shared> {
-  spec spans = (old self).spans
-
-  proved require @has_reached(points.final_rank())
-  claim every it in result { it.is_right(spans) }
-  claim every j, later in result {
-    every i in 0..j { result[i].leads(later) }
-  }
-
-  claim every i, a in spans {
-    every j, b in spans {
-      every point: Point {
-        if i != j
-            and geometry.contact(a, b) is some(:overlap(first, last))
-            and first <= point < last {
-          is_covered(result, i, j, point)
-        }
-      }
-    }
-  }
+  claim if (old self).has_reached(points.final_rank()) { are_right(result, (old self).spans) }
 
   spec whole = self
   var found = take @found
   found.sort_by(shared => (shared.start, shared.end))
-  proof sorted_stretches_are_right(whole, found)
-  proof overlaps_are_covered(whole, found)
+  proof if whole.has_reached(points.final_rank()) {
+    sorted_stretches_are_right(whole, found)
+    overlaps_are_covered(whole, found)
+    unfold are_right(found, whole.spans)
+  }
+
   found
 }

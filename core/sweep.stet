@@ -116,7 +116,7 @@ fn starts_later(a: Strand, b: Strand) -> Bool {
 }
 
 // Moves on to the next stop, and returns it. Returns none once there are no more.
-pub fn Sweep.next_stop(edit self) -> Stop? {
+internal fn Sweep.next_stop(edit self) -> Stop? {
   spec from = (old self).passed()
 
   proved require @is_valid()
@@ -313,7 +313,7 @@ fn Sweep.watch_neighbors(edit self, below: Strand?, above: Strand?) {
 
 // Takes strands that leave or reach one point, in order of steepness. Returns the end of the bundle
 // that begins at `first`, where a bundle is a run of strands that have the same direction.
-pub fn bundle_end(strands: [Strand], first: Size) -> Size {
+internal fn bundle_end(strands: [Strand], first: Size) -> Size {
   require first < strands.size
 
   proved require every strand in strands { strand.span.has_length() }
