@@ -1,5 +1,8 @@
 // Finds every place where labeled line segments meet, with exact coordinates.
 
+// This file claims `never panics` and doesn't say `must not panic`. The guards in its generic code
+// rest on the whole proof, so that line would make a user's release fail on them.
+
 pub module
 
 part crossings_proofs

@@ -3,6 +3,8 @@
 // The sweep's order changes as it moves, so it has no keys that a sorted map could use. Here the
 // items are kept in short blocks: a search is two binary searches, and a change rewrites one block.
 
+must not panic
+
 pub type BlockList<T: Plain> { blocks: List<List<T>>, block_size: Int } where block_size >= 2
   claim every block in @blocks { 1 <= block.size <= @block_size }
 

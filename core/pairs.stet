@@ -1,5 +1,7 @@
 // Lists the pairs of segments that meet.
 
+must not panic
+
 import ./geometry { Span, Strand }
 import ./points
 import ./sweep { Stop, Sweep, is_strand, strand_at }

@@ -1,5 +1,7 @@
 // Gathers the stretches that segments share, as the sweep passes their ends.
 
+must not panic
+
 part stretches_proofs
 
 import ./geometry { Line, Span, Strand }

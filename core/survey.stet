@@ -3,6 +3,8 @@
 // Keeping the two in step here lets each call that has a `proved require` be `internal`. If one
 // were `pub`, every program that uses the package would have to prove the sweep again.
 
+must not panic
+
 import ./geometry { Span }
 import ./points { final_rank }
 import ./stretches { Collector, Shared }

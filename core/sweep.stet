@@ -3,6 +3,8 @@
 // The sweep visits points by x and then by y, as if its line leaned a little. So it reaches a
 // vertical segment's lower end first and then climbs it, and such segments need no special case.
 
+must not panic
+
 part sweep_proofs
 
 import ./block_list { BlockList }
