@@ -78,7 +78,7 @@ pub fn Segment.contact(self, other: Segment<Label>) -> Contact? {
     (@holds(p) and other.holds(p)) == geometry.includes(result, p)
   } by {
     span_holds_the_same(self, p)
-    span_holds_the_same(other, p)
+    span_holds_the_same(other, p)  // Which end comes first doesn't matter to either.
     geometry.contact_is_what_is_shared(@span(), other.span(), p)
   }
 
@@ -88,8 +88,6 @@ pub fn Segment.contact(self, other: Segment<Label>) -> Contact? {
       not @ends_at(p) and not other.ends_at(p)
     }
   } by {
-    span_holds_the_same(self, p)
-    span_holds_the_same(other, p)
     geometry.crossing_is_at_no_end(@span(), other.span(), p)
   }
 
@@ -181,8 +179,6 @@ spec fn Stretch.leads(self, later: Stretch<Label>) -> Bool {
       @end < later.start
         or (@end == later.start
           and any it in @segments + later.segments { @names(it.index) != later.names(it.index) })
-    } else {
-      true
     }
 }
 
@@ -291,8 +287,6 @@ pub proof fn shuffling_keeps_kinds<Label>(
 
   claim a.kind == b.kind
 
-  unfold a.is_right(segments)
-  unfold b.is_right(shuffled)
   crossing_is_kept(segments, shuffled, points.value_of(a.point))
   crossing_is_kept(shuffled, segments, points.value_of(a.point))
 }

@@ -4,8 +4,6 @@ part of crossings
 
 proof fn span_holds_the_same<Label>(segment: Segment<Label>, p: Rational) {
   claim segment.span().holds(p) == segment.holds(p)
-
-  unfold segment.holds(p)
 }
 
 spec fn are_spans_of<Label>(spans: [Span], segments: [Segment<Label>]) -> Bool {
@@ -91,7 +89,6 @@ proof fn kind_is_right<Label>(
     }
   } by {
     prove strands.has(sweep.strand_at(spans, i)) and strands.has(sweep.strand_at(spans, j))
-    prove a.contact(b) == geometry.contact(spans[i], spans[j])
   }
 }
 
@@ -117,9 +114,6 @@ proof fn names_are_right<Label>(
   }
 
   seen_from_position(segments, spans, at)
-  prove every it: Strand { strands.count_of(it) == unsorted.count_of(it) } by {
-    permutation_count_of(strands, unsorted, it)
-  }
 
   sweep.listed_strands(strands, spans, span => span.reaches(at))
 }
@@ -173,8 +167,6 @@ proof fn due_here<Label>(segments: [Segment<Label>], spans: [Span], passed: Int,
       }
     }
   } by {
-    unfold is_due(segments, i, j, at.rank())
-    unfold is_due(segments, i, j, passed)
     prove geometry.meet(spans[i], spans[j])
     geometry.contact_starts_here(spans[i], spans[j], at)
     seen_from_position(segments, spans, at)
@@ -196,13 +188,9 @@ proof fn add_meeting<Label>(
 
   claim are_meetings_up_to(found + [meeting], positions + [at], segments, at.rank())
 
-  unfold are_meetings_up_to(found, positions, segments, passed)
-  unfold are_meetings_up_to(found + [meeting], positions + [at], segments, at.rank())
   due_here(segments, spans, passed, at)
   prove every i, segment in segments {
     meeting.names(i) == segment.holds(points.value_of(at.exact()))
-  } by {
-    unfold meeting.is_right(segments)
   }
 }
 
@@ -220,8 +208,6 @@ proof fn pass_without_meeting<Label>(
 
   claim are_meetings_up_to(found, positions, segments, at.rank())
 
-  unfold are_meetings_up_to(found, positions, segments, passed)
-  unfold are_meetings_up_to(found, positions, segments, at.rank())
   due_here(segments, spans, passed, at)
 }
 
@@ -247,14 +233,6 @@ proof fn meetings_are_complete<Label>(
   }
 
   unfold are_meetings_up_to(found, positions, segments, passed)
-  prove every i, a in segments {
-    every j, b in segments {
-      if i != j and cross_or_touch(a, b) { is_due(segments, i, j, passed) }
-    }
-  } by {
-    prove geometry.meet(spans[i], spans[j])
-    unfold is_due(segments, i, j, passed)
-  }
 
   prove every j, later in found {
     every i in 0..j { points.is_before(found[i].point, later.point) }
@@ -314,12 +292,9 @@ proof fn labeled_leads<Label>(
 
   claim a.leads(b)
 
-  prove second.start < second.end by { unfold second.is_right(spans) }
   prove every index: Size {
     a.names(index) == first.indexes.has(index) and b.names(index) == second.indexes.has(index)
   }
-
-  unfold a.leads(b)
 }
 
 proof fn indexes_are_in_range(shared: [stretches.Shared], spans: [Span]) {
@@ -327,9 +302,6 @@ proof fn indexes_are_in_range(shared: [stretches.Shared], spans: [Span]) {
 
   claim every it in shared {
     every index in it.indexes { index < spans.size }
-  } by {
-    unfold stretches.are_right(shared, spans)
-    unfold it.is_right(spans)
   }
 }
 
@@ -345,14 +317,12 @@ proof fn labels_change_nothing<Label>(
   require every k, it in shared { is_labeled(labeled[k], it, segments) }
 
   claim every k, it in labeled { it.is_right(segments) } by {
-    unfold stretches.are_right(shared, spans)
     labeled_is_right(it, shared[k], segments, spans)
   }
 
   claim every j, later in labeled {
     every i in 0..j { labeled[i].leads(later) }
   } by {
-    unfold stretches.are_right(shared, spans)
     labeled_leads(labeled[i], later, shared[i], shared[j], segments, spans)
   }
 
@@ -365,11 +335,6 @@ proof fn labels_change_nothing<Label>(
   } by {
     if a.contact(b) is some(:overlap(first, last)) {
       prove geometry.contact(spans[i], spans[j]) == a.contact(b)
-      prove every point: Point {
-        if first <= point < last { stretches.is_covered(shared, i, j, point) }
-      } by {
-        unfold stretches.are_right(shared, spans)
-      }
 
       prove every k, it in shared {
         every index in it.indexes { labeled[k].names(index) }
@@ -393,12 +358,5 @@ proof fn crossing_is_kept<Label>(
 
   prove every it in segments {
     any other in shuffled { it.span() == other.span() and it.holds(p) == other.holds(p) }
-  } by {
-    prove every other in shuffled {
-      if it.has_ends_of(other) { it.span() == other.span() and it.holds(p) == other.holds(p) }
-    } by {
-      span_holds_the_same(it, p)
-      span_holds_the_same(other, p)
-    }
   }
 }

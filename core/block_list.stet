@@ -71,7 +71,6 @@ internal fn BlockList.item_before(self, place: Place) -> T? {
   claim identical(result, @items().get(@index_of(place) - 1))
 
   proof if place.block > 0 { find_block(@blocks, place.block - 1) }
-  proof if place.block < @blocks.size { find_block(@blocks, place.block) }
   if place.offset > 0 { return @blocks[place.block][place.offset - 1] }
   (try @blocks.get(place.block - 1)).last()
 }
@@ -81,7 +80,6 @@ internal fn BlockList.after(self, place: Place) -> Place {
   proved require @has_place(place), @index_of(place) < @items().size
   claim @has_place(result) and @index_of(result) == @index_of(place) + 1
 
-  proof if place.block < @blocks.size { find_block(@blocks, place.block) }
   if place.offset + 1 < @blocks[place.block].size {
     Place { ..place, offset: place.offset + 1 }
   } else {
@@ -98,9 +96,6 @@ internal fn BlockList.replace(edit self, place: Place, count: Size, items: [T]) 
   claim identical(@items(), before[..index] + items + before[index + count..])
 
   Place { block, offset } = place_to_write(edit @blocks, place)
-  proof find_block(@blocks, block)
-  prove identical(joined(@blocks), before) and index == joined(@blocks[..block]).size + offset
-
   join_blocks(edit @blocks, block, offset + count)
 
   proof find_block(@blocks, block)
@@ -121,7 +116,6 @@ fn place_to_write<T: Plain>(edit blocks: List<List<T>>, place: Place) -> Place {
   if place.block < blocks.size { return place }
   if blocks.is_empty() { blocks.push([]) }
   block = blocks.size - 1
-  proof find_block(blocks, block)
   Place { block, offset: blocks[block].size }
 }
 
@@ -136,7 +130,6 @@ fn join_blocks<T: Plain>(edit blocks: List<List<T>>, block: Size, size: Int) {
 
   var next = block + 1
   while blocks[block].size < size {
-    invariant block < next <= blocks.size and blocks.size == before.size
     invariant identical(blocks[block], joined(before[block..next]))
     invariant identical(blocks[..block], before[..block]), identical(blocks[next..], before[next..])
     decreases blocks.size - next
@@ -158,8 +151,8 @@ fn even_pieces<T: Plain>(items: [T], max_size: Int) -> List<List<T>> {
 
   var pieces = List<List<T>>(), done: Size = 0
   while done < items.size {
+    // The pieces so far make up the items that are done.
     invariant done <= items.size and identical(joined(pieces), items[..done])
-    invariant every piece in pieces { 1 <= piece.size <= max_size }
     decreases items.size - done
 
     left = items.size - done

@@ -24,8 +24,7 @@ pub fn EventQueue.earliest(self) -> Position? {
     @ranks().has(first.rank()) and every rank in @ranks() { first.rank() <= rank }
   }
 
-  proof goes_by_rank(@heap.items())
-  proof heap_root_is_minimum(@heap.items(), is_earlier)
+  proof heap_root_is_minimum(@heap.items(), is_earlier)  // This is why it's the earliest.
   @heap.peek()
 }
 
@@ -36,7 +35,6 @@ pub fn EventQueue.add(edit self, event: Position) {
   spec all = @heap.items() + [event]
   proof goes_by_rank(all)
   @heap.push(event, is_earlier)
-  proof permutation_has_same_items(@heap.items(), all)
 }
 
 // Removes the events at a position, given that there are none before it.

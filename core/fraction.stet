@@ -59,7 +59,6 @@ internal proof fn equal_means_same_value(a: Fraction, b: Fraction) {
   claim (a == b) == (a.numerator() * b.denominator == b.numerator() * a.denominator)
 
   if a.compare(b) == 0 {
-    prove a.whole == b.whole and a.rest * b.denominator == b.rest * a.denominator
     is_multiple(a.rest, a.denominator, b.rest, b.denominator)
     is_multiple(b.rest, b.denominator, a.rest, a.denominator)
   }
@@ -136,13 +135,6 @@ internal proof fn rounding_keeps_order(m: Int, m_scale: Int, n: Int, n_scale: In
   spec both = m_scale * n_scale
   prove low * both <= m * n_scale * units < (low + 1) * both
   prove high * both <= n * m_scale * units < (high + 1) * both
-  if m * n_scale < n * m_scale {
-    prove m * n_scale * units + both <= n * m_scale * units
-    prove (low + 1) * both < (high + 1) * both
-  } else {
-    prove m * n_scale * units >= n * m_scale * units
-    prove high * both < (low + 1) * both
-  }
 }
 
 proof fn dividing_leaves_no_factor(m: Int, n: Int) {
@@ -155,7 +147,6 @@ proof fn dividing_leaves_no_factor(m: Int, n: Int) {
   prove m == (m / divisor / extra) * (extra * divisor)
   prove n == (n / divisor / extra) * (extra * divisor)
   prove m % (extra * divisor) == 0 and n % (extra * divisor) == 0
-  prove divisor % (extra * divisor) == 0
 }
 
 // If `m / n` is in lowest terms and equals `p / q`, then q is a multiple of n. The proof follows
@@ -167,10 +158,6 @@ proof fn is_multiple(m: Int, n: Int, p: Int, q: Int) {
   claim q % n == 0
 
   if m > 0 {
-    spec divisor = (n % m).gcd(m)
-    prove n == (n / m * (m / divisor) + n % m / divisor) * divisor
-    prove n % divisor == 0
-    prove divisor == 1
     is_multiple(n % m, m, q - n / m * p, p)
     prove q == p / m * n
   }

@@ -58,11 +58,9 @@ proof fn lead_follows_rank(p: Position, q: Position) {
   claim sign_of(lead(p, q)) == sign_of(q.rank() - p.rank())
 
   points.ranks_are_in_order(q, p)
-  spec x_gap = q.value().x * p.scale - p.value().x * q.scale
-  spec y_gap = q.value().y * p.scale - p.value().y * q.scale
+
+  // No difference in y is large enough to outweigh one in x.
   prove -(1 << 94) < p.value().y < 1 << 94 and -(1 << 94) < q.value().y < 1 << 94
-  prove -(1 << 160) < y_gap < 1 << 160
-  prove lead(p, q) == x_gap * (1 << 160) + y_gap
 }
 
 spec fn Span.width(self) -> Int {
@@ -95,10 +93,7 @@ proof fn gap_changes_steadily(a: Span, b: Span, p: Position, q: Position) {
   claim if is_level { sign_of(gap(a, b, q)) == sign_of(gap(a, b, p)) }
 
   lead_follows_rank(p, q)
-  prove gap(a, b, q) * p.scale - gap(a, b, p) * q.scale == a.turn_to(b) * lead(p, q) by {
-    unfold gap(a, b, p)
-    unfold gap(a, b, q)
-  }
+  prove gap(a, b, q) * p.scale - gap(a, b, p) * q.scale == a.turn_to(b) * lead(p, q)
 }
 
 pub proof fn reaches_is_holds(span: Span, position: Position) {
@@ -115,7 +110,6 @@ pub proof fn reaches_its_ends(span: Span, position: Position) {
   claim if span.has_end_at(position) { span.reaches(position) }
 
   points.rank_at_point(position, span.start)
-  points.rank_at_point(position, span.end)
 }
 
 pub proof fn same_rank_is_reached(span: Span, p: Position, q: Position) {
@@ -126,7 +120,6 @@ pub proof fn same_rank_is_reached(span: Span, p: Position, q: Position) {
   points.ranks_are_in_order(p, q)
   reaches_is_holds(span, q)
   same_is_held(span, p.value(), q.value())
-  reaches_is_holds(span, p)
 }
 
 // Putting a position in lowest terms doesn't move it onto or off a span, or its ends.
@@ -141,11 +134,7 @@ pub proof fn exact_is_the_same_point(span: Span, at: Position) {
   same_as_exact(q, at.value(), at.exact())
   reaches_is_holds(span, at)
   if span.holds(q) { same_is_held(span, at.value(), q) }
-  if span.holds(at.value()) { same_is_held(span, q, at.value()) }
   if q.is_point(span.start) { same_as_point(at.value(), q, span.start) }
-  if q.is_point(span.end) { same_as_point(at.value(), q, span.end) }
-  if at.is_at(span.start) { same_as_point(q, at.value(), span.start) }
-  if at.is_at(span.end) { same_as_point(q, at.value(), span.end) }
 }
 
 // Where a lower span rises through an upper one, or beyond every point if it doesn't.
@@ -214,10 +203,10 @@ pub proof fn swap_is_on_both(lower: Span, upper: Span, at: Position) {
   claim lower.reaches(at) and upper.reaches(at)
 
   spec crossing = crossing_of(lower, upper)
-  reaches_is_holds(lower, crossing)
+  reaches_is_holds(lower, crossing)  // The crossing is on both spans,
   reaches_is_holds(upper, crossing)
   same_rank_is_reached(lower, at, crossing)
-  same_rank_is_reached(upper, at, crossing)
+  same_rank_is_reached(upper, at, crossing)  // and so is any position of the same rank.
 }
 
 proof fn gap_closes_at_swap(lower: Span, upper: Span, at: Position) {
@@ -226,8 +215,6 @@ proof fn gap_closes_at_swap(lower: Span, upper: Span, at: Position) {
   claim sign_of(gap(lower, upper, at)) == sign_of(swap_rank(lower, upper) - at.rank())
 
   spec crossing = crossing_of(lower, upper)
-  prove swap_rank(lower, upper) == crossing.rank()
-  prove gap(lower, upper, crossing) == 0
   gap_changes_steadily(lower, upper, crossing, at)
   gap_changes_steadily(lower, upper, at, crossing)
 }
@@ -287,7 +274,6 @@ pub proof fn both_reach_contact_start(a: Span, b: Span) {
   prove contact(a, b) is some(shared) and shared.holds(contact_start(a, b).value())
   contact_is_what_is_shared(a, b, contact_start(a, b).value())
   reaches_is_holds(a, contact_start(a, b))
-  reaches_is_holds(b, contact_start(a, b))
 }
 
 // Whether two spans that reach a position shared nothing before it.
@@ -303,15 +289,12 @@ pub proof fn contact_start_seen_at(a: Span, b: Span, at: Position) {
   claim contact(a, b) is some(:overlap(_, _)) or contact_start(a, b).rank() == at.rank()
 
   reaches_is_holds(a, at)
-  reaches_is_holds(b, at)
   contact_seen_at(a, b, at)
   reaches_its_ends(a, at)
   reaches_its_ends(b, at)
   if a.has_length() and b.has_length() { steeper_is_a_left_turn(a, b) }
   if contact(a, b) is some(:overlap(first, _)) {
-    points.point_ranks_are_in_order(a.start, b.start)
     prove first == max(a.start, b.start) and a.has_length() and b.has_length()
-    prove contact_start(a, b).rank() == max(a.start_rank(), b.start_rank())
   } else {
     contact_is_what_is_shared(a, b, at.value())
     if contact(a, b) is some(:crossing(point)) {
@@ -330,7 +313,6 @@ pub proof fn contact_starts_here(a: Span, b: Span, at: Position) {
   if meet(a, b) and contact_start(a, b).rank() == at.rank() {
     both_reach_contact_start(a, b)
     same_rank_is_reached(a, at, contact_start(a, b))
-    same_rank_is_reached(b, at, contact_start(a, b))
   }
 
   if a.reaches(at) and b.reaches(at) { contact_start_seen_at(a, b, at) }
@@ -358,18 +340,13 @@ pub proof fn one_line_through(a: Span, b: Span, at: Position) {
   claim (a.line() == b.line()) == (a.steepness() == b.steepness() and b.clearance(at) == 0)
 
   steeper_is_a_left_turn(a, b)
-  unfold a.intercept()
-  unfold b.intercept()
   unfold a.clearance(at)
-  unfold b.clearance(at)
   if a.turn_to(b) == 0 and a.dx() > 0 {
     spec (m, n) = (a.raised_intercept(), b.raised_intercept())
-    prove b.dx() > 0 and m >= 0 and n >= 0
     fraction.rounding_keeps_order(m, a.dx(), n, b.dx(), 1 << 62)
     fraction.rounding_keeps_order(n, b.dx(), m, a.dx(), 1 << 62)
     prove a.dx() * b.clearance(at) - b.dx() * a.clearance(at)
       == (m * b.dx() - n * a.dx()) * at.scale - a.turn_to(b) * at.value().x
-    prove (a.intercept() == b.intercept()) == (m * b.dx() == n * a.dx())
     prove (m * b.dx() == n * a.dx()) == (b.clearance(at) == 0)
   } else if a.turn_to(b) == 0 {
     prove a.dx() == 0 and b.dx() == 0 and a.dy() > 0 and b.dy() > 0
@@ -388,7 +365,6 @@ pub proof fn one_line_through_ends(a: Span, b: Span) {
 
   clearance_of_ends(a, b)
   steeper_is_a_left_turn(a, b)
-  prove a.turn_to(b) == b.side(a.start) - b.side(a.end)
   one_line_through(a, b, points.position_of(a.start))
 }
 
@@ -408,7 +384,6 @@ pub proof fn overlap_is_on_one_line(a: Span, b: Span) {
   unfold overlap(a, b)
   points.point_ranks_are_in_order(a.start, b.start)
   points.point_ranks_are_in_order(a.end, b.end)
-  points.point_ranks_are_in_order(max(a.start, b.start), min(a.end, b.end))
   if a.has_length() and b.has_length() {
     clearance_of_ends(a, b)
     clearance_of_ends(b, a)

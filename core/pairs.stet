@@ -23,7 +23,7 @@ pub fn meeting_pairs(spans: [Span]) -> List<IndexPair> {
 
   var found = List<IndexPair>(), line = Sweep.new(spans)
   loop {
-    invariant line.is_valid() and line.spans == spans
+    // Each pair that has met so far is listed once.
     invariant lists_pairs(found, spans, (a, b) => have_met(a, b, line.passed()))
     decreases points.final_rank() - line.passed()
 
@@ -32,7 +32,6 @@ pub fn meeting_pairs(spans: [Span]) -> List<IndexPair> {
     add_new_pairs(edit found, stop, proof_only(spans), proof_only(sweep.Rank { value: passed }))
   }
 
-  prove lists_pairs(found, spans, (a, b) => geometry.meet(a.span, b.span))
   spec unsorted = found
   found.sort()
   proof sorted_pairs_are_right(found, unsorted, spans)
@@ -54,20 +53,15 @@ fn add_new_pairs(
 
   spec arriving = stop.arriving
   spec starting = stop.starting
-  prove every it in arriving { is_strand(spans, it) and it.span.has_length() } by {
-    prove arriving.count_of(it) > 0
-  }
+  prove every it in arriving { is_strand(spans, it) and it.span.has_length() }
 
   proof meets_once(stop, spans, passed.value)
 
   // Two strands that arrive in the same bundle overlap, and met where the later one started.
   var last: Size = 0
   for at, a in stop.arriving {
+    // The strands from `at` to `last` are what's left of a bundle.
     invariant at <= last <= arriving.size
-    invariant every i in at..last {
-      arriving[i].span.steepness() == arriving[last - 1].span.steepness()
-    }
-
     invariant last == at
       or last == arriving.size
       or arriving[last].span.steepness() != arriving[last - 1].span.steepness()
@@ -113,14 +107,7 @@ fn add_pairs(
     found.count_of(pair) == (old found).count_of(pair) + times_paired(pair, spans, a, others)
   }
 
-  spec before = found
-  for at, b in others {
-    invariant every pair: IndexPair {
-      found.count_of(pair) == before.count_of(pair) + times_paired(pair, spans, a, others[..at])
-    }
-
-    found.push((min(a.index, b.index), max(a.index, b.index)))
-  }
+  for b in others { found.push((min(a.index, b.index), max(a.index, b.index))) }
 }
 
 // Whether the list has each pair that passes the test once, and no other.
@@ -173,8 +160,6 @@ proof fn less_steep_come_after(arriving: [Strand], at: Int, last: Int) {
   claim every it: Strand {
     arriving[last..].count_of(it)
       == if it.span.steepness() < arriving[at].span.steepness() { arriving.count_of(it) } else { 0 }
-  } by {
-    prove arriving == arriving[..last] + arriving[last..]
   }
 
   claim every it: Strand {
@@ -195,7 +180,6 @@ proof fn meets_once(stop: Stop, spans: [Span], passed: Int) {
       }
     }
   } by {
-    prove stop.starting[..stop.starting.size] == stop.starting
     geometry.reaches_its_ends(a.span, stop.position)
     geometry.reaches_its_ends(b.span, stop.position)
     geometry.contact_starts_here(a.span, b.span, stop.position)
@@ -217,18 +201,5 @@ proof fn sorted_pairs_are_right(found: [IndexPair], unsorted: [IndexPair], spans
     every i in 0..j { found[i] < found[j] }
   }
 
-  prove every pair: IndexPair { found.count_of(pair) == unsorted.count_of(pair) } by {
-    permutation_count_of(found, unsorted, pair)
-  }
-
   prove every pair in found { found.count_of(pair) == 1 }
-
-  sweep.once_each_is_distinct(found)
-  prove every b in 0..spans.size {
-    every a in 0..b {
-      if geometry.meet(spans[a], spans[b]) { found.has((a, b)) }
-    }
-  } by {
-    prove found.count_of((Size(a), Size(b))) == 1
-  }
 }

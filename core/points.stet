@@ -161,7 +161,4 @@ proof fn same_values_compare_alike(
   require n_scale > 0, n * g.denominator == g.numerator() * n_scale
 
   claim f.compare(g) == sign_of(m * n_scale - n * m_scale)
-
-  prove (m * n_scale - n * m_scale) * (f.denominator * g.denominator)
-    == (f.numerator() * g.denominator - g.numerator() * f.denominator) * (m_scale * n_scale)
 }

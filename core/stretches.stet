@@ -94,13 +94,6 @@ internal fn Collector.visit(edit self, stop: Stop) {
   if not stop.position.is_at(here) { return }
 
   spec spans = @spans
-  proof points.rank_at_point(stop.position, here)
-  proof sweep.listed_strands(
-    stop.leaving,
-    spans,
-    span => span.reaches(stop.position) and stop.rank() < span.end_rank(),
-  )
-  proof skip_lone_strands(self, stop, 0, next_steepness(stop, 0))
   var first: Size = 0
   while first < stop.leaving.size {
     invariant first <= stop.leaving.size and @spans == spans
@@ -154,14 +147,8 @@ fn Collector.start_stretch(edit self, here: Point, bundle: [Strand]) {
   claim @is_up_to(past(here, bundle)) and @spans == old @spans
 
   spec before = self
-  proof bundle_strands(self, here, bundle)
   var end = bundle[0].span.end
   for at, strand in bundle {
-    invariant @found == before.found
-      and @spans == before.spans
-      and @latest.size == before.latest.size
-    invariant (any it in bundle { it.span.end == end })
-      and every it in bundle[..at] { end <= it.span.end }
     invariant every index, latest in @latest {
       if any it in bundle[..at] { it.index == index } {
         latest == @found.size
@@ -204,7 +191,6 @@ pub fn Collector.finish(take self) -> List<Shared> {
   proof if whole.has_reached(points.final_rank()) {
     sorted_stretches_are_right(whole, found)
     overlaps_are_covered(whole, found)
-    unfold are_right(found, whole.spans)
   }
 
   found

@@ -143,9 +143,6 @@ proof fn advance(collector: Collector, from: Progress, to: Progress) {
   }
 
   claim collector.is_up_to(to)
-
-  unfold collector.is_up_to(from)
-  unfold collector.is_up_to(to)
 }
 
 spec fn is_idle(spans: [Span], span: Span, rank: Int, from: Progress, to: Progress) -> Bool {
@@ -161,12 +158,6 @@ pub proof fn skip_quiet(collector: Collector, passed: Int, next: Int) {
     sweep.is_quiet(collector.spans, passed, next)
 
   claim collector.has_reached(next)
-
-  advance(
-    collector,
-    Progress { rank: passed + 1, steepness: 0 },
-    Progress { rank: next, steepness: 0 },
-  )
 }
 
 proof fn skip_between_points(collector: Collector, at: points.Position) {
@@ -179,12 +170,6 @@ proof fn skip_between_points(collector: Collector, at: points.Position) {
   } by {
     geometry.reaches_its_ends(span, at)
   }
-
-  advance(
-    collector,
-    Progress { rank: at.rank(), steepness: 0 },
-    Progress { rank: at.rank() + 1, steepness: 0 },
-  )
 }
 
 proof fn skip_lone_strands(collector: Collector, stop: Stop, from: Int, to: Int) {
@@ -215,12 +200,6 @@ proof fn skip_lone_strands(collector: Collector, stop: Stop, from: Int, to: Int)
 
     unfold is_shared(spans, span.line(), stop.rank())
   }
-
-  advance(
-    collector,
-    Progress { rank: stop.rank(), steepness: from },
-    Progress { rank: stop.rank(), steepness: to },
-  )
 }
 
 proof fn bundle_is_one_line(stop: Stop, spans: [Span], here: Point, first: Int, last: Int) {
@@ -242,7 +221,6 @@ proof fn bundle_is_one_line(stop: Stop, spans: [Span], here: Point, first: Int, 
     geometry.same_rank_is_reached(it.span, position_of(here), stop.position)
   }
 
-  prove fan == fan[..first] + fan[first..last] + fan[last..]
   prove every it: Strand {
     fan[first..last].count_of(it)
       == if sweep.is_strand(spans, it) and covers(it.span, base.line(), here.rank()) {
@@ -251,8 +229,6 @@ proof fn bundle_is_one_line(stop: Stop, spans: [Span], here: Point, first: Int, 
         0
       }
   } by {
-    prove fan[first..last].count_of(it)
-      == if it.span.steepness() == base.steepness() { fan.count_of(it) } else { 0 }
     if it.span.has_length() { geometry.one_line_through(base, it.span, stop.position) }
   }
 }
@@ -279,7 +255,6 @@ proof fn bundle_strands(collector: Collector, here: Point, bundle: [Strand]) {
       span.line() == line
     }
   } by {
-    prove bundle.count_of(bundle[0]) > 0
     geometry.reaches_its_ends(span, position_of(here))
     geometry.one_line_through(bundle[0].span, span, position_of(here))
   }
@@ -299,14 +274,10 @@ proof fn no_cut_inside(collector: Collector, progress: Progress, at: Int, span: 
   }
 
   spec shared = collector.found[at]
-  unfold collector.is_up_to(progress)
   if shared.start.rank() < rank < shared.end.rank() {
     prove is_shared(collector.spans, shared.line, rank) by {
       unfold shared.is_sound(collector.spans)
-      unfold is_shared(collector.spans, shared.line, rank)
       prove shared.indexes[0] < shared.indexes[1]
-      prove covers(collector.spans[shared.indexes[0]], shared.line, rank)
-      prove covers(collector.spans[shared.indexes[1]], shared.line, rank)
     }
 
     prove not has_start(collector.found, shared.line, rank)
@@ -358,11 +329,7 @@ proof fn latest_is_unfinished(collector: Collector, here: Point, bundle: [Strand
       }
   } by {
     bundle_strands(collector, here, bundle)
-    points.point_ranks_are_in_order(it.span.start, here)
-    if collector.latest[it.index] is some(at) {
-      latest_is_on_line(collector, here, bundle, it, at)
-      points.point_ranks_are_in_order(here, found[at].end)
-    }
+    if collector.latest[it.index] is some(at) { latest_is_on_line(collector, here, bundle, it, at) }
   }
 
   claim every k, shared in found {
@@ -373,11 +340,9 @@ proof fn latest_is_unfinished(collector: Collector, here: Point, bundle: [Strand
       }
     }
   } by {
-    bundle_strands(collector, here, bundle)
     unfinished_has_earlier(collector, here, bundle, k)
     prove shared.indexes.has(shared.indexes[0])
     unfold collector.is_up_to(Progress { rank: here.rank(), steepness: line.steepness })
-    unfold collector.knows_latest()
     prove every it in bundle {
       it.span.start_rank() == here.rank()
         or collector.latest.get(it.index) is some(some(at)) and at == k
@@ -403,7 +368,6 @@ proof fn latest_is_on_line(
 
   bundle_strands(collector, here, bundle)
   unfold collector.is_up_to(Progress { rank: here.rank(), steepness: bundle[0].span.steepness() })
-  unfold collector.knows_latest()
   unfold collector.found[at].is_sound(collector.spans)
 }
 
@@ -422,10 +386,8 @@ proof fn joining_adds_strands(collector: Collector, here: Point, bundle: [Strand
   spec shared = collector.found[at]
   bundle_strands(collector, here, bundle)
   unfinished_has_earlier(collector, here, bundle, at)
-  unfold shared.is_sound(collector.spans)
   pigeonhole(shared.indexes, index => index, bundle.map(it => it.index))
   if bundle.size == shared.indexes.size {
-    prove every it in bundle { shared.indexes.has(it.index) }
     prove every i, span in collector.spans { not cuts(span, shared.line, here.rank()) } by {
       no_cut_inside(collector, progress, at, span, span.start_rank())
     }
@@ -448,21 +410,11 @@ proof fn cut_short(before: Collector, after: Collector, here: Point, bundle: [St
 
   spec progress = Progress { rank: here.rank(), steepness: bundle[0].span.steepness() }
   unfinished_has_earlier(before, here, bundle, at)
-  unfold before.is_up_to(progress)
-  prove after.found[at].is_sound(after.spans) by {
-    unfold before.found[at].is_sound(before.spans)
-    unfold after.found[at].is_sound(after.spans)
-  }
+  prove after.found[at].is_sound(after.spans)
 
   prove after.has_sound_stretches(progress)
-  prove after.knows_latest() by {
-    unfold before.knows_latest()
-    unfold after.knows_latest()
-  }
 
-  prove every it in before.found { has_start(after.found, it.line, it.start.rank()) }
   prove after.has_started_all(progress)
-  unfold after.is_up_to(progress)
 }
 
 proof fn new_stretch_is_sound(collector: Collector, bundle: [Strand], shared: Shared) {
@@ -479,19 +431,10 @@ proof fn new_stretch_is_sound(collector: Collector, bundle: [Strand], shared: Sh
   }
 
   bundle_strands(collector, shared.start, bundle)
-  permutation_has_same_items(shared.indexes, bundle.map(it => it.index))
   permutation_distinct(shared.indexes, bundle.map(it => it.index), index => index)
-  prove every it in bundle { shared.end.rank() <= it.span.end_rank() } by {
-    points.point_ranks_are_in_order(it.span.end, shared.end)
-  }
-
-  prove every it in bundle { shared.indexes.has(it.index) }
-  prove every index in shared.indexes {
-    any it in bundle { it.index == index }
-  }
+  prove every it in bundle { shared.end.rank() <= it.span.end_rank() }
 
   prove is_cut(collector.spans, shared.line, shared.end.rank())
-  unfold shared.is_sound(collector.spans)
 }
 
 proof fn add_stretch(before: Collector, after: Collector, bundle: [Strand], shared: Shared) {
@@ -514,14 +457,7 @@ proof fn add_stretch(before: Collector, after: Collector, bundle: [Strand], shar
   unfold before.is_up_to(Progress { rank: shared.start.rank(), steepness: shared.line.steepness })
   bundle_strands(before, shared.start, bundle)
   prove after.has_sound_stretches(now)
-  prove after.knows_latest() by {
-    unfold before.knows_latest()
-    unfold after.knows_latest()
-  }
-
-  prove has_start(after.found, shared.line, shared.start.rank())
-  prove after.has_started_all(now)
-  unfold after.is_up_to(now)
+  prove after.knows_latest()
 }
 
 spec fn the_end() -> Progress { Progress { rank: points.final_rank(), steepness: 0 } }
@@ -532,8 +468,7 @@ proof fn stretch_is_right(collector: Collector, at: Int) {
   claim collector.found[at].is_right(collector.spans)
 
   spec (shared, spans) = (collector.found[at], collector.spans)
-  prove shared.is_sound(spans) by { unfold collector.is_up_to(the_end()) }
-  unfold shared.is_sound(spans)
+  prove shared.is_sound(spans)
   points.point_ranks_are_in_order(shared.start, shared.end)
   spec part = Span { start: shared.start, end: shared.end }
   spec member = spans[shared.indexes[0]]
@@ -555,8 +490,6 @@ proof fn stretch_is_right(collector: Collector, at: Int) {
     geometry.overlap_is_on_one_line(span, part)
     no_cut_inside(collector, the_end(), at, span, span.start_rank())
   }
-
-  unfold shared.is_right(spans)
 }
 
 // Stretches that share a span are on one line, and where one ends a span leaves or joins.
@@ -567,13 +500,9 @@ proof fn stretches_are_apart(collector: Collector, i: Int, j: Int) {
 
   spec (a, b, spans) = (collector.found[i], collector.found[j], collector.spans)
   prove a.is_sound(spans)
-      and b.is_sound(spans)
-      and (a.line != b.line or a.end.rank() <= b.start.rank()) by {
-    unfold collector.is_up_to(the_end())
-  }
+    and b.is_sound(spans)
+    and (a.line != b.line or a.end.rank() <= b.start.rank())
 
-  unfold a.is_sound(spans)
-  unfold b.is_sound(spans)
   points.point_ranks_are_in_order(a.end, b.start)
   if a.line == b.line and a.end == b.start {
     prove every index, span in spans {
@@ -598,7 +527,6 @@ proof fn sorted_stretches_are_right(collector: Collector, sorted: [Shared]) {
     stretch_is_right(collector, at)
   }
 
-  permutation_all(sorted, found, it => it.is_right(collector.spans))
   prove every j in 0..found.size {
     every i in 0..j {
       are_distinct(found[i], found[j]) and are_distinct(found[j], found[i])
@@ -608,12 +536,10 @@ proof fn sorted_stretches_are_right(collector: Collector, sorted: [Shared]) {
     apart_are_distinct(found[i], found[j], collector.spans)
   }
 
-  permutation_all_pairs(sorted, found, (a, b) => are_distinct(a, b))
   prove every j, later in sorted {
     every i in 0..j { sorted[i].leads(later) }
   } by {
     prove are_distinct(sorted[i], later)
-    unfold are_distinct(sorted[i], later)
   }
 }
 
@@ -627,11 +553,7 @@ proof fn apart_are_distinct(a: Shared, b: Shared, spans: [Span]) {
 
   claim are_distinct(a, b) and are_distinct(b, a)
 
-  unfold a.is_right(spans)
-  unfold b.is_right(spans)
   unfold are_distinct(a, b)
-  unfold are_distinct(b, a)
-  prove a.indexes.has(a.indexes[0]) and a.indexes[0] < spans.size
 }
 
 // Follows the stretches of two spans from one cut to the next, until it gets to the point.
@@ -648,13 +570,10 @@ proof fn covered_from(collector: Collector, i: Int, j: Int, rank: Int, point: Po
 
   spec line = collector.spans[i].line()
   unfold collector.is_up_to(the_end())
-  prove is_shared(collector.spans, line, rank) by { unfold is_shared(collector.spans, line, rank) }
-  prove has_start(collector.found, line, rank)
+  prove is_shared(collector.spans, line, rank)
   if collector.found.find_where(it => it.line == line and it.start.rank() == rank) is some(at) {
     spec shared = collector.found[at]
     unfold shared.is_sound(collector.spans)
-    points.point_ranks_are_in_order(point, shared.start)
-    points.point_ranks_are_in_order(point, shared.end)
     if shared.end.rank() <= point.rank() { covered_from(collector, i, j, shared.end.rank(), point) }
   }
 }
@@ -675,10 +594,7 @@ proof fn overlaps_are_covered(collector: Collector, sorted: [Shared]) {
   } by {
     geometry.overlap_is_on_one_line(a, b)
     if geometry.contact(a, b) is some(:overlap(first, last)) {
-      points.point_ranks_are_in_order(point, first)
-      points.point_ranks_are_in_order(point, last)
       covered_from(collector, i, j, first.rank(), point)
-      permutation_has_same_items(sorted, collector.found)
     }
   }
 }

@@ -113,7 +113,6 @@ pub fn Sweep.new(spans: [Span]) -> Sweep {
 fn starts_later(a: Strand, b: Strand) -> Bool {
   claim result == (a.span.start_rank() > b.span.start_rank())
 
-  proof points.point_ranks_are_in_order(b.span.start, a.span.start)
   a.span.start > b.span.start
 }
 
@@ -150,7 +149,6 @@ fn Sweep.next_position(self) -> Position? {
 
   proof unfold @is_valid()
   next_strand = @waiting.last() else return @events.earliest()
-  prove @waiting.count_of(next_strand) > 0
   start = points.position_of(next_strand.span.start)
   event = @events.earliest() else return start
   proof points.ranks_are_in_order(event, start)
@@ -160,32 +158,20 @@ fn Sweep.next_position(self) -> Position? {
 // Takes everything that's due at the stop off the two queues.
 fn Sweep.take_events(edit self, edit stop: Stop) {
   spec here = (old stop).rank()
-  spec before = old self
 
   proved require @is_valid(), @passed() < here, @has_nothing_before(here), stop.starting.is_empty()
   claim stop == Stop { ..old stop, starting: stop.starting }
   claim identical(@active, old @active) and @spans == old @spans
   claim stop.has_starting(@spans) and are_waiting(@waiting, @spans, here)
   claim every rank in @events.ranks() { rank > here }
-  claim every rank in before.events.ranks() { rank == here or @events.ranks().has(rank) }
+  claim every rank in (old @events).ranks() { rank == here or @events.ranks().has(rank) }
   claim ends_are_queued(@spans, @events.ranks(), here)
 
   spec start = self
   spec position = stop.position
-  proof unfold @is_valid()
   @events.remove_at(stop.position)
   while @waiting.last() is some(strand) and stop.position.is_at(strand.span.start) {
-    invariant @waiting.size <= start.waiting.size and @waiting == start.waiting[..@waiting.size]
     invariant is_permutation(@waiting + stop.starting, start.waiting)
-    invariant every it in stop.starting {
-      it.span.start_rank() == position.rank()
-        and (not it.span.has_length() or @events.ranks().has(it.span.end_rank()))
-    }
-
-    invariant every rank in @events.ranks() { rank > position.rank() }
-    invariant every rank in start.events.ranks() {
-      rank == position.rank() or @events.ranks().has(rank)
-    }
 
     proof geometry.reaches_its_ends(strand.span, position)
     stop.starting.push(strand)
@@ -195,7 +181,6 @@ fn Sweep.take_events(edit self, edit stop: Stop) {
     if strand.span.end != strand.span.start { @events.add(points.position_of(strand.span.end)) }
   }
 
-  proof if @waiting.last() is some(strand) { geometry.reaches_its_ends(strand.span, position) }
   proof starters_are_taken(start, position.rank(), @waiting, stop.starting, @events.ranks())
 }
 
@@ -221,9 +206,9 @@ fn Sweep.pass(edit self, edit stop: Stop) {
 
   var beyond = place
   while @active.item_at(beyond) is some(strand) and strand.span.side_of(position) == 0 {
-    invariant @active.has_place(beyond) and low <= @active.index_of(beyond) <= line.size
-    invariant stop.arriving == line[low..@active.index_of(beyond)]
-    invariant every i in low..@active.index_of(beyond) { line[i].span.clearance(position) == 0 }
+    // The strands through the stop are a slice of the line.
+    invariant low <= @active.index_of(beyond) <= line.size
+      and stop.arriving == line[low..@active.index_of(beyond)]
     decreases line.size - @active.index_of(beyond)
 
     stop.arriving.push(strand)
@@ -259,7 +244,6 @@ fn Stop.find_leaving(edit self, spans: ProofOnly<List<Span>>) {
         == if @position.is_at(it.span.end) { 0 } else { @arriving[at..].count_of(it) }
     }
 
-    invariant @leaving.sorted((a, b) => a.span.steepness() < b.span.steepness())
     invariant every it in @leaving {
       every i in 0..at { it.span.steepness() <= @arriving[i].span.steepness() }
     }
@@ -270,16 +254,7 @@ fn Stop.find_leaving(edit self, spans: ProofOnly<List<Span>>) {
   // Strands that pass through a point come out in the opposite order, so only new ones need a sort.
   proof if @starting.is_empty() { leaving_are_found(self, spans) }
   if @starting.is_empty() { return }
-  for at, strand in @starting {
-    invariant every it: Strand {
-      @leaving.count_of(it)
-        == if @position.is_at(it.span.end) {
-          0
-        } else {
-          @arriving.count_of(it) + @starting[..at].count_of(it)
-        }
-    }
-
+  for strand in @starting {
     if not @position.is_at(strand.span.end) { @leaving.push(strand) }
   }
 
@@ -287,11 +262,8 @@ fn Stop.find_leaving(edit self, spans: ProofOnly<List<Span>>) {
   spec unsorted = @leaving
   proof turns_follow_steepness(@leaving)
   @leaving.sort_with((a, b) => a.span.turn_to(b.span) > 0)
-  prove every it: Strand { @leaving.count_of(it) == unsorted.count_of(it) } by {
-    permutation_count_of(@leaving, unsorted, it)
-  }
+  prove every it: Strand { @leaving.count_of(it) == unsorted.count_of(it) }
 
-  prove every it in @leaving { it.span.has_length() } by { prove @leaving.count_of(it) > 0 }
   proof turns_follow_steepness(@leaving)
 }
 
@@ -328,10 +300,6 @@ internal fn bundle_end(strands: [Strand], first: Size) -> Size {
     or strands[result].span.steepness() != strands[first].span.steepness()
 
   for next in first + 1..strands.size {
-    invariant every i in first..next {
-      strands[i].span.steepness() == strands[first].span.steepness()
-    }
-
     proof geometry.steeper_is_a_left_turn(strands[first].span, strands[next].span)
     if strands[first].span.turn_to(strands[next].span) != 0 { return next }
   }

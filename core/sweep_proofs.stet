@@ -87,18 +87,6 @@ proof fn all_are_waiting(spans: [Span], strands: [Strand], waiting: [Strand]) {
   require every i, strand in strands { strand.index == i and strand.span == spans[i] }
 
   claim lists(waiting, spans, span => span.start_rank() > -1)
-
-  prove every strand: Strand {
-    waiting.count_of(strand) == if is_strand(spans, strand) { 1 } else { 0 }
-  } by {
-    permutation_count_of(waiting, strands, strand)
-    prove every n in 0..strands.size + 1 {
-      strands[..n].count_of(strand)
-        == if is_strand(spans, strand) and strand.index < n { 1 } else { 0 }
-    }
-
-    prove strands[..strands.size] == strands
-  }
 }
 
 // Returns the strand of one of the spans.
@@ -114,7 +102,6 @@ proof fn no_end_is_skipped(sweep: Sweep, limit: Int) {
   claim every i, span in sweep.spans {
     not (sweep.passed() < span.start_rank() < limit or sweep.passed() < span.end_rank() < limit)
   } by {
-    unfold sweep.is_valid()
     prove sweep.waiting.count_of(strand_at(sweep.spans, i)) > 0
       or span.start_rank() <= sweep.passed()
   }
@@ -150,9 +137,7 @@ proof fn neighbors_stay_in_order(sweep: Sweep, at: Position, j: Int) {
   unfold sweep.is_valid()
   spec items = sweep.active.items()
   spec (lower, upper) = (items[j - 1].span, items[j].span)
-  unfold are_watched(items, sweep.events.ranks(), sweep.passed())
   prove is_watched(lower, upper, sweep.events.ranks(), sweep.passed())
-  prove items.count_of(items[j - 1]) > 0 and items.count_of(items[j]) > 0
   prove sweep.events.ranks().has(lower.end_rank()) and sweep.events.ranks().has(upper.end_rank())
   order_has_lasted(lower, upper, sweep.passed(), at)
 }
@@ -162,7 +147,6 @@ proof fn order_has_lasted(lower: Span, upper: Span, passed: Int, at: Position) {
 
   claim geometry.arrive_in_order(lower, upper, at)
 
-  unfold were_in_order(lower, upper, passed)
   prove every from: Position {
     if from.rank() <= passed and geometry.leave_in_order(lower, upper, from) {
       geometry.arrive_in_order(lower, upper, at)
@@ -177,7 +161,6 @@ proof fn nothing_is_skipped(sweep: Sweep, limit: Int) {
 
   claim is_quiet(sweep.spans, sweep.passed(), limit)
 
-  no_end_is_skipped(sweep, limit)
   prove every i, a in sweep.spans {
     every j, b in sweep.spans {
       if geometry.meet(a, b) {
@@ -204,8 +187,7 @@ proof fn no_contact_is_skipped(sweep: Sweep, limit: Int, a: Strand, b: Strand) {
     no_end_is_skipped(sweep, limit)
     geometry.both_reach_contact_start(a.span, b.span)
     geometry.contact_start_seen_at(a.span, b.span, at)
-    prove line.count_of(a) == 1 and line.count_of(b) == 1 by { unfold sweep.is_valid() }
-    prove line.has(a) and line.has(b)
+    prove line.count_of(a) == 1 and line.count_of(b) == 1
     if line.find(a) is some(i) and line.find(b) is some(j) {
       line_stays_in_order(sweep, at, min(i, j), max(i, j))
     }
@@ -233,10 +215,7 @@ proof fn line_reaches_stop(sweep: Sweep, at: Position, queued: [Int]) {
     }
   }
 
-  unfold sweep.is_valid()
-  prove lists(line, sweep.spans, span => span.start_rank() < at.rank() <= span.end_rank())
   still_watched(line, sweep.events.ranks(), sweep.passed(), queued + [at.rank()], at.rank())
-  unfold is_at_stop(line, sweep.spans, queued, at)
 }
 
 proof fn still_watched(line: [Strand], queued: [Int], passed: Int, now_queued: [Int], now: Int) {
@@ -246,11 +225,6 @@ proof fn still_watched(line: [Strand], queued: [Int], passed: Int, now_queued: [
   claim are_watched(line, now_queued, now)
 
   unfold are_watched(line, queued, passed)
-  unfold are_watched(line, now_queued, now)
-  prove every i in 1..line.size { were_in_order(line[i - 1].span, line[i].span, now) } by {
-    unfold were_in_order(line[i - 1].span, line[i].span, passed)
-    unfold were_in_order(line[i - 1].span, line[i].span, now)
-  }
 }
 
 proof fn starters_are_taken(
@@ -275,17 +249,6 @@ proof fn starters_are_taken(
 
   unfold sweep.is_valid()
   no_end_is_skipped(sweep, here)
-  prove every it in waiting { it.span.start_rank() > here }
-  prove every it: Strand {
-    waiting.count_of(it) + starting.count_of(it) == sweep.waiting.count_of(it)
-      and (if it.span.start_rank() > here {
-        starting.count_of(it) == 0
-      } else {
-        waiting.count_of(it) == 0
-      })
-  } by {
-    permutation_count_of(waiting + starting, sweep.waiting, it)
-  }
 
   prove lists(starting, sweep.spans, span => span.start_rank() == here)
   prove every i, span in sweep.spans {
@@ -314,26 +277,11 @@ proof fn arriving_are_found(
 
   claim is_split(line, at, low, high) and stop.has_arriving(spans)
 
-  unfold is_at_stop(line, spans, queued, stop.position)
   prove is_split(line, stop.position, low, high)
   prove every it: Strand {
     stop.arriving.count_of(it)
       == if it.span.clearance(stop.position) == 0 { line.count_of(it) } else { 0 }
-  } by {
-    count_in_split(line, stop.position, low, high, it)
   }
-}
-
-proof fn count_in_split(line: [Strand], at: Position, low: Int, high: Int, strand: Strand) {
-  require is_split(line, at, low, high)
-
-  spec (outside, inside) =
-    (line[..low].count_of(strand) + line[high..].count_of(strand), line[low..high].count_of(strand))
-
-  claim outside + inside == line.count_of(strand)
-  claim if strand.span.clearance(at) == 0 { outside == 0 } else { inside == 0 }
-
-  prove line == line[..low] + line[low..high] + line[high..]
 }
 
 proof fn leaving_are_found(stop: Stop, spans: [Span]) {
@@ -366,8 +314,6 @@ proof fn leaving_are_found(stop: Stop, spans: [Span]) {
   } by {
     geometry.reaches_its_ends(it.span, stop.position)
   }
-
-  prove every it in stop.leaving { it.span.has_length() } by { prove stop.leaving.count_of(it) > 0 }
 }
 
 proof fn turns_follow_steepness(strands: [Strand]) {
@@ -410,7 +356,6 @@ proof fn start_watching(lower: Strand, upper: Strand, at: Position) {
 
   claim leave_in_order(lower, upper, at)
 
-  unfold were_in_order(lower.span, upper.span, at.rank())
   geometry.swap_is_ahead(lower.span, upper.span, at)
 }
 
@@ -421,7 +366,6 @@ proof fn others_go_on(line: [Strand], spans: [Span], queued: [Int], at: Position
   claim every it in line {
     if it.span.clearance(at) != 0 { it.span.start_rank() < at.rank() < it.span.end_rank() }
   } by {
-    unfold is_at_stop(line, spans, queued, at)
     prove line.count_of(it) > 0
     geometry.reaches_its_ends(it.span, at)
   }
@@ -462,7 +406,6 @@ proof fn new_line_is_cut(
 
   claim are_cut(line[..low] + stop.leaving + line[high..], spans, stop.rank())
 
-  unfold is_at_stop(line, spans, queued, stop.position)
   prove every it: Strand {
     (line[..low] + stop.leaving + line[high..]).count_of(it)
       == if is_strand(spans, it) and it.span.start_rank() <= stop.rank() < it.span.end_rank() {
@@ -471,7 +414,6 @@ proof fn new_line_is_cut(
         0
       }
   } by {
-    count_in_split(line, stop.position, low, high, it)
     geometry.reaches_its_ends(it.span, stop.position)
   }
 }
@@ -498,13 +440,10 @@ proof fn new_line_is_watched(
 
   claim are_watched(line[..low] + stop.leaving + line[high..], now_queued, stop.rank())
 
-  spec here = stop.rank()
   new_neighbors_are_in_order(line, spans, queued, stop, low, high)
   others_are_watched(line, spans, queued, stop.position, now_queued, 0, low)
   others_are_watched(line, spans, queued, stop.position, now_queued, high, line.size)
   leaving_are_watched(stop, spans, now_queued)
-  join_watched(line[..low], stop.leaving, now_queued, here)
-  join_watched(line[..low] + stop.leaving, line[high..], now_queued, here)
 }
 
 // Neighbors that are off the stop don't swap there.
@@ -523,9 +462,6 @@ proof fn others_are_watched(
 
   claim are_watched(line[from..to], now_queued, at.rank())
 
-  unfold is_at_stop(line, spans, queued, at)
-  unfold are_watched(line, queued + [at.rank()], at.rank())
-  unfold are_watched(line[from..to], now_queued, at.rank())
   prove every i in from + 1..to {
     is_watched(line[i - 1].span, line[i].span, now_queued, at.rank())
   } by {
@@ -542,28 +478,12 @@ proof fn leaving_are_watched(stop: Stop, spans: [Span], queued: [Int]) {
   claim are_watched(stop.leaving, queued, stop.rank())
 
   spec fan = stop.leaving
-  unfold are_watched(fan, queued, stop.rank())
   prove every i in 1..fan.size {
     is_watched(fan[i - 1].span, fan[i].span, queued, stop.rank())
   } by {
     prove fan.count_of(fan[i - 1]) > 0 and fan.count_of(fan[i]) > 0
-    start_watching(fan[i - 1], fan[i], stop.position)
     geometry.steeper_is_a_left_turn(fan[i].span, fan[i - 1].span)
-    unfold swap_rank(fan[i - 1].span, fan[i].span)
   }
-}
-
-proof fn join_watched(lower: [Strand], upper: [Strand], queued: [Int], passed: Int) {
-  require are_watched(lower, queued, passed), are_watched(upper, queued, passed)
-  require if lower.last() is some(a) and upper.first() is some(b) {
-    is_watched(a.span, b.span, queued, passed)
-  }
-
-  claim are_watched(lower + upper, queued, passed)
-
-  unfold are_watched(lower, queued, passed)
-  unfold are_watched(upper, queued, passed)
-  unfold are_watched(lower + upper, queued, passed)
 }
 
 pub proof fn once_each_is_distinct<T: Exact>(items: [T]) {
@@ -571,9 +491,6 @@ pub proof fn once_each_is_distinct<T: Exact>(items: [T]) {
 
   claim every j in 0..items.size {
     every i in 0..j { not identical(items[i], items[j]) }
-  } by {
-    prove identical(items, items[..j] + items[j..])
-    prove items[..j].count_of(items[i]) > 0 and items[j..].count_of(items[j]) > 0
   }
 }
 
@@ -581,18 +498,11 @@ pub proof fn once_each_is_distinct<T: Exact>(items: [T]) {
 pub proof fn listed_strands(strands: [Strand], spans: [Span], passes: fn(Span) -> Bool) {
   require lists(strands, spans, passes), spans.size <= 1 << 56
 
-  claim every it in strands { is_strand(spans, it) and passes(it.span) } by {
-    prove strands.count_of(it) > 0
-  }
+  claim every it in strands { is_strand(spans, it) and passes(it.span) }
 
   claim every i, span in spans {
     if passes(span) { strands.has(strand_at(spans, i)) }
-  } by {
-    prove strands.count_of(strand_at(spans, i)) == 1
   }
 
-  claim strands.all_distinct(it => it.index) by {
-    prove every it in strands { strands.count_of(it) == 1 }
-    once_each_is_distinct(strands)
-  }
+  claim strands.all_distinct(it => it.index) by { once_each_is_distinct(strands) }
 }
