@@ -96,18 +96,21 @@ internal fn BlockList.replace(edit self, place: Place, count: Size, items: [T]) 
   claim identical(@items(), before[..index] + items + before[index + count..])
 
   Place { block, offset } = place_to_write(edit @blocks, place)
-  join_blocks(edit @blocks, block, offset + count)
-
-  proof find_block(@blocks, block)
+  spec blocks = @blocks
+  end = join_blocks(edit @blocks, block, offset + count)
+  proof find_blocks(blocks, block, end)
   @blocks[block].replace_range(offset, offset + count, copy items)
-  proof find_block(@blocks, block)
-  prove identical(joined(@blocks), before[..index] + items + before[index + count..])
+  prove identical(
+    joined(blocks[..block]) + @blocks[block] + joined(blocks[end..]),
+    before[..index] + items + before[index + count..],
+  )
 
-  if @blocks[block].is_empty() {
-    @blocks.remove(block)
-  } else if @blocks[block].size > @block_size {
-    pieces = even_pieces(@blocks[block], @block_size)
-    @blocks.replace_range(block, block + 1, pieces)
+  // Adding or dropping a block moves all the later ones, so keep as many as there were if we can.
+  if end > block + 1 or not 1 <= @blocks[block].size <= @block_size {
+    pieces = even_pieces(@blocks[block], @block_size, end - block)
+    @blocks.replace_range(block, end, pieces)
+  } else {
+    proof find_block(@blocks, block)
   }
 }
 
@@ -119,14 +122,16 @@ fn place_to_write<T: Plain>(edit blocks: List<List<T>>, place: Place) -> Place {
   Place { block, offset: blocks[block].size }
 }
 
-// Moves the following blocks into this one, until it has at least `size` items.
-fn join_blocks<T: Plain>(edit blocks: List<List<T>>, block: Size, size: Int) {
+// Moves the following blocks' items into this one, until it has at least `size`. That leaves them
+// empty, and it returns the end of that run of blocks.
+fn join_blocks<T: Plain>(edit blocks: List<List<T>>, block: Size, size: Int) -> Size {
   spec before = old blocks
 
   proved require block < blocks.size, size <= joined(blocks[block..]).size
-  claim block < blocks.size <= before.size and blocks[block].size >= size
-  claim identical(joined(blocks), joined(before)) and identical(blocks[..block], before[..block])
-  claim identical(blocks[block + 1..], before[before.size - blocks.size + block + 1..])
+  claim block < result <= blocks.size and blocks.size == before.size and blocks[block].size >= size
+  claim identical(blocks[block], joined(before[block..result]))
+  claim identical(blocks[..block], before[..block])
+    and identical(blocks[result..], before[result..])
 
   var next = block + 1
   while blocks[block].size < size {
@@ -139,11 +144,12 @@ fn join_blocks<T: Plain>(edit blocks: List<List<T>>, block: Size, size: Int) {
     next += 1
   }
 
-  if next > block + 1 { blocks.remove_range(block + 1, next) }
+  next
 }
 
-// Splits items evenly, so that no piece starts out nearly empty.
-fn even_pieces<T: Plain>(items: [T], max_size: Int) -> List<List<T>> {
+// Splits items evenly into the wanted number of pieces. It makes more if those would be too large,
+// and fewer if some would be empty.
+fn even_pieces<T: Plain>(items: [T], max_size: Int, wanted: Size) -> List<List<T>> {
   require max_size > 0
 
   claim identical(joined(result), items)
@@ -156,7 +162,7 @@ fn even_pieces<T: Plain>(items: [T], max_size: Int) -> List<List<T>> {
     decreases items.size - done
 
     left = items.size - done
-    size = left / left.ceil_div(max_size)
+    size = left / max(left.ceil_div(max_size), min(wanted - pieces.size, left))
     pieces.push(copy items[done..done + size])
     done += size
   }
@@ -172,4 +178,13 @@ proof fn find_block<T: Exact>(blocks: [List<T>], at: Int) {
 
   claim identical(joined(blocks[..at + 1]), joined(blocks[..at]) + blocks[at])
   claim identical(joined(blocks), joined(blocks[..at]) + blocks[at] + joined(blocks[at + 1..]))
+}
+
+proof fn find_blocks<T: Exact>(blocks: [List<T>], from: Int, to: Int) {
+  require 0 <= from <= to <= blocks.size
+
+  claim identical(
+    joined(blocks),
+    joined(blocks[..from]) + joined(blocks[from..to]) + joined(blocks[to..]),
+  )
 }

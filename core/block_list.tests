@@ -29,3 +29,13 @@ test "a BlockList agrees with a plain list" (seed: u32) {
     expect list.blocks.all(block => 1 <= block.size <= block_size)
   }
 }
+
+test "a change across the edge of a block keeps both blocks" {
+  var list = BlockList<Int>.new(4)
+  list.replace(list.search(_ => true), 0, [1, 2, 3, 4, 5, 6])
+  expect list.blocks == [[1, 2, 3], [4, 5, 6]]
+
+  // These would fit in one block, but the next item would then split it again.
+  list.replace(list.search(item => item < 3), 2, [])
+  expect list.blocks == [[1, 2], [5, 6]]
+}
