@@ -291,10 +291,6 @@ proof fn labeled_leads<Label>(
     second.is_right(spans)
 
   claim a.leads(b)
-
-  prove every index: Size {
-    a.names(index) == first.indexes.has(index) and b.names(index) == second.indexes.has(index)
-  }
 }
 
 proof fn indexes_are_in_range(shared: [stretches.Shared], spans: [Span]) {
@@ -339,8 +335,6 @@ proof fn labels_change_nothing<Label>(
       prove every k, it in shared {
         every index in it.indexes { labeled[k].names(index) }
       }
-
-      unfold run_between(labeled, i, j, first, last)
     }
   }
 }

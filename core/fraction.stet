@@ -133,8 +133,10 @@ internal proof fn rounding_keeps_order(m: Int, m_scale: Int, n: Int, n_scale: In
 
   spec (low, high) = (m * units / m_scale, n * units / n_scale)
   spec both = m_scale * n_scale
+
+  // Each rounded value is within one unit of its fraction.
   prove low * both <= m * n_scale * units < (low + 1) * both
-  prove high * both <= n * m_scale * units < (high + 1) * both
+    and high * both <= n * m_scale * units < (high + 1) * both
 }
 
 proof fn dividing_leaves_no_factor(m: Int, n: Int) {
@@ -144,6 +146,8 @@ proof fn dividing_leaves_no_factor(m: Int, n: Int) {
 
   spec divisor = m.gcd(n)
   spec extra = (m / divisor).gcd(n / divisor)
+
+  // A factor that was left would make a larger common divisor.
   prove m == (m / divisor / extra) * (extra * divisor)
   prove n == (n / divisor / extra) * (extra * divisor)
   prove m % (extra * divisor) == 0 and n % (extra * divisor) == 0

@@ -301,7 +301,6 @@ pub proof fn contact_start_seen_at(a: Span, b: Span, at: Position) {
       same_as_exact(at.value(), crossing_of(a, b).value(), point)
     }
 
-    prove is_same(at.value(), contact_start(a, b).value())
     points.ranks_are_in_order(at, contact_start(a, b))
   }
 }

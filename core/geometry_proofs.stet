@@ -241,7 +241,7 @@ proof fn collinear_spans_share(a: Span, b: Span, p: Rational) {
   spec first = max(a.start, b.start)
   spec last = min(a.end, b.end)
   held_is_between(a, p)
-  held_is_between(b, p)
+  held_is_between(b, p)  // On their line, being on a span is being between its ends.
   between_both(a, b, p)
   if first < last {
     spec part = Span { start: first, end: last }

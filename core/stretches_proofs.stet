@@ -197,8 +197,6 @@ proof fn skip_lone_strands(collector: Collector, stop: Stop, from: Int, to: Int)
       geometry.one_line_through(span, other, stop.position)
       prove stop.leaving.count_of(sweep.strand_at(spans, i)) == 1
     }
-
-    unfold is_shared(spans, span.line(), stop.rank())
   }
 }
 
@@ -328,7 +326,6 @@ proof fn latest_is_unfinished(collector: Collector, here: Point, bundle: [Strand
         at < found.size and (found[at].end > here) == found[at].runs_past(here, line)
       }
   } by {
-    bundle_strands(collector, here, bundle)
     if collector.latest[it.index] is some(at) { latest_is_on_line(collector, here, bundle, it, at) }
   }
 
@@ -432,7 +429,6 @@ proof fn new_stretch_is_sound(collector: Collector, bundle: [Strand], shared: Sh
 
   bundle_strands(collector, shared.start, bundle)
   permutation_distinct(shared.indexes, bundle.map(it => it.index), index => index)
-  prove every it in bundle { shared.end.rank() <= it.span.end_rank() }
 
   prove is_cut(collector.spans, shared.line, shared.end.rank())
 }
@@ -503,7 +499,6 @@ proof fn stretches_are_apart(collector: Collector, i: Int, j: Int) {
     and b.is_sound(spans)
     and (a.line != b.line or a.end.rank() <= b.start.rank())
 
-  points.point_ranks_are_in_order(a.end, b.start)
   if a.line == b.line and a.end == b.start {
     prove every index, span in spans {
       if cuts(span, a.line, a.end.rank()) { a.indexes.has(index) != b.indexes.has(index) }
@@ -534,12 +529,6 @@ proof fn sorted_stretches_are_right(collector: Collector, sorted: [Shared]) {
   } by {
     stretches_are_apart(collector, i, j)
     apart_are_distinct(found[i], found[j], collector.spans)
-  }
-
-  prove every j, later in sorted {
-    every i in 0..j { sorted[i].leads(later) }
-  } by {
-    prove are_distinct(sorted[i], later)
   }
 }
 

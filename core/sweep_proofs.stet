@@ -253,8 +253,6 @@ proof fn starters_are_taken(
   prove lists(starting, sweep.spans, span => span.start_rank() == here)
   prove every i, span in sweep.spans {
     if span.start_rank() == here { starting.has(strand_at(sweep.spans, i)) }
-  } by {
-    prove starting.count_of(strand_at(sweep.spans, i)) == 1
   }
 }
 
@@ -278,10 +276,6 @@ proof fn arriving_are_found(
   claim is_split(line, at, low, high) and stop.has_arriving(spans)
 
   prove is_split(line, stop.position, low, high)
-  prove every it: Strand {
-    stop.arriving.count_of(it)
-      == if it.span.clearance(stop.position) == 0 { line.count_of(it) } else { 0 }
-  }
 }
 
 proof fn leaving_are_found(stop: Stop, spans: [Span]) {
