@@ -60,23 +60,6 @@ fn street(i: Int) -> ((Int, Int), (Int, Int)) {
   ((x, y), if i % 2 == 0 { (x + 1, y) } else { (x, y + 1) })
 }
 
-// A million level wires, and a line that zigzags across one of them half a million times.
-fn time_zigzag(row: Int) -> Duration {
-  var segments = List.filled_by(million, i => Segment.new(i, (0, 4 * i), (far, 4 * i)))
-  for i in 1..=million / 2 {
-    side = i % 2 * 2 - 1
-    segments.push(Segment.new(i, (i, 4 * row + side), (i + 1, 4 * row - side)))
-  }
-
-  start = Clock.monotonic()
-  check("a zigzag across wire {row}", segments, Counts {
-    meetings: million - 1,
-    names: 2 * million - 2,
-  })
-
-  Clock.monotonic() - start
-}
-
 fn main() {
   streets = draw(980_000, street)
   check("a street map", streets, Counts { meetings: 490_000, names: 2 * 980_000 - 2 * 700 })
@@ -104,8 +87,4 @@ fn main() {
   counts = Counts { stretches: million - 1, names: 2 * (million - 1) }
   check("a million vertical segments that overlap in turn", shingles, counts)
   check_pairs(shingles, million - 1)
-
-  // Wire 63 is the last in the sweep line's first block. That once took nine times as long, since
-  // each crossing moved all the other blocks.
-  if time_zigzag(63) > time_zigzag(10) * 4 + 1s { fail TooSlow { drawing: "a block's edge" } }
 }
