@@ -5,7 +5,8 @@
 
 must not panic
 
-pub type BlockList<T: Plain> { blocks: List<List<T>>, block_size: Int } where block_size >= 2
+pub type BlockList<T: Plain> { pub readonly blocks: List<List<T>>, block_size: Int }
+  where block_size >= 2
   claim every block in @blocks { 1 <= block.size <= @block_size }
 
 // Where an item is, or the end of the list. It's only good until the list is next changed.
