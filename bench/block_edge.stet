@@ -1,5 +1,5 @@
 // Checks that crossings at the edge of one of the sweep line's blocks cost about what others do.
-// They once took nine times as long, since each one moved all the other blocks.
+// They take four times as long if each one moves all the other blocks.
 import crossings { Segment }
 
 const million = 1_000_000
@@ -23,6 +23,6 @@ fn time_zigzag(wire: Int) -> Duration {
 }
 
 fn main() {
-  // Wire 63 is the last in the first block.
-  if time_zigzag(63) > time_zigzag(10) * 4 + 1s { fail TooSlow {} }
+  // Wire 511 is the last in its block, at any block size that's a power of two up to 1024.
+  if time_zigzag(511) > time_zigzag(10) * 3 { fail TooSlow {} }
 }

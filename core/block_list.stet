@@ -33,7 +33,15 @@ pub spec fn BlockList.index_of(self, place: Place) -> Int {
   joined(@blocks[..min(place.block, @blocks.size)]).size + place.offset
 }
 
-pub fn BlockList.new(block_size: Int = 128) -> BlockList<T> {
+// Returns a block size for a list that will be given `count` items in all: a power of two that's
+// about twice the cube root.
+//
+// A change moves the items of one block, and now and then adds or drops a block, which moves all
+// the later ones. This size keeps the two costs level. With any fixed size, the second would grow
+// with the square of the count.
+pub fn block_size_for(count: Size) -> Int { 2 << count.bit_width().ceil_div(3) }
+
+pub fn BlockList.new(block_size: Int) -> BlockList<T> {
   require block_size >= 2
 
   claim result.items().size == 0

@@ -77,7 +77,7 @@ pub type Sweep {
   waiting: List<Strand>,
 
   // The strands that the sweep line cuts, from bottom to top.
-  active: BlockList<Strand> = BlockList.new(),
+  active: BlockList<Strand>,
 
   // Where the active strands end, and the crossings found so far.
   events: EventQueue = EventQueue.new(),
@@ -107,7 +107,8 @@ pub fn Sweep.new(spans: [Span]) -> Sweep {
   spec in_input_order = waiting
   waiting.sort_with((a, b) => starts_later(a, b))
   proof all_are_waiting(spans, in_input_order, waiting)
-  Sweep { waiting, spans: proof_only(spans) }
+  active = BlockList<Strand>.new(block_list.block_size_for(spans.size))
+  Sweep { waiting, active, spans: proof_only(spans) }
 }
 
 fn starts_later(a: Strand, b: Strand) -> Bool {
