@@ -260,6 +260,8 @@ pub fn find<Label>(segments: [Segment<Label>]) -> Report<Label> {
   }
 
   proof meetings_are_complete(found, positions, segments, spans, walk.passed())
+  prove walk.passed() < points.final_rank()
+  prove sweep.is_quiet(walk.spans(), walk.passed(), points.final_rank())
   shared = walk.finish()
   proof indexes_are_in_range(shared, spans)
   labeled = shared.map(stretch => stretch_of(stretch, segments))
