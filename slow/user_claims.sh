@@ -1,0 +1,57 @@
+#!/bin/sh
+# Run this from the project's top. It releases programs whose own claims rest on the package's, so
+# they're proved again for their labels. Like a new user, it starts with no saved proofs.
+set -e
+package=$PWD
+folder=$(mktemp -d)
+trap 'rm -rf "$folder"' EXIT
+export STET_CACHE="$folder/cache"
+
+stet new "$folder/app" tool empty
+cd "$folder/app"
+stet add "$package" local/crossings
+
+cat > src/main.stet <<'END'
+import local/crossings { Segment }
+
+fn are_apart(wires: [Segment<Text>]) -> Bool {
+  claim if result {
+    every j in 0..wires.size {
+      every i in 0..j { wires[i].contact(wires[j]) is none }
+    }
+  }
+
+  crossings.find_pairs(wires).is_empty()
+}
+
+fn stretch_sizes(wires: [Segment<Text>]) -> List<Int> {
+  claim every size in result { size >= 2 }
+
+  crossings.find(wires).stretches.map(it => it.segments.size)
+}
+
+fn main() {
+  wires = [Segment<Text>.new("a", (0, 0), (3, 0)), Segment<Text>.new("b", (1, 0), (5, 0))]
+  Console.print("{are_apart(wires)} {stretch_sizes(wires)}")
+}
+END
+stet release
+test "$(out/main)" = "false [2]"
+
+cat > src/main.stet <<'END'
+import local/crossings { Segment }
+
+fn count(wires: [Segment<Text>]) -> (Int, Int) {
+  claim never panics
+  claim terminates
+
+  (crossings.find(wires).meetings.size, crossings.find_pairs(wires).size)
+}
+
+fn main() {
+  wires = [Segment<Text>.new("a", (0, 0), (3, 1)), Segment<Text>.new("b", (0, 1), (3, 0))]
+  Console.print("{count(wires)}")
+}
+END
+stet release
+test "$(out/main)" = "(1, 1)"
