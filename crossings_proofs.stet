@@ -46,6 +46,7 @@ proof fn kind_is_right<Label>(
   spans: [Span],
 ) {
   require are_spans_of(spans, segments), sweep.lists(strands, spans, span => span.reaches(at))
+  require strands.size <= Size.max_items()
 
   spec p = points.value_of(at.exact())
 
@@ -285,6 +286,7 @@ proof fn labeled_leads<Label>(
   segments: [Segment<Label>],
   spans: [Span],
 ) {
+  require spans.size <= 1 << 56
   require is_labeled(a, first, segments),
     is_labeled(b, second, segments),
     first.leads(second),
@@ -294,7 +296,7 @@ proof fn labeled_leads<Label>(
 }
 
 proof fn indexes_are_in_range(shared: [stretches.Shared], spans: [Span]) {
-  require stretches.are_right(shared, spans)
+  require spans.size <= 1 << 56, stretches.are_right(shared, spans)
 
   claim every it in shared {
     every index in it.indexes { index < spans.size }

@@ -71,6 +71,7 @@ fn is_one_bundle(position: Position, strands: [Strand]) -> Bool {
 // The order of the strands never changes the kind of their meeting.
 pub proof fn order_is_ignored(position: Position, strands: [Strand], shuffled: [Strand]) {
   require all_hold(position, strands), is_permutation(strands, shuffled)
+  require strands.size <= Size.max_items(), shuffled.size <= Size.max_items()
 
   claim kind_at(position, strands) == kind_at(position, shuffled)
 
@@ -80,6 +81,7 @@ pub proof fn order_is_ignored(position: Position, strands: [Strand], shuffled: [
 // There's a meeting exactly when two different strands cross or touch.
 pub proof fn takes_two_strands(position: Position, strands: [Strand]) {
   require all_hold(position, strands), strands.all_distinct(strand => strand.index)
+  require strands.size <= Size.max_items()  // `kind_at` is code, which takes no longer list.
 
   claim (kind_at(position, strands) is not none) == any a in strands {
     any b in strands {

@@ -538,7 +538,7 @@ spec fn are_distinct(a: Shared, b: Shared) -> Bool {
 }
 
 proof fn apart_are_distinct(a: Shared, b: Shared, spans: [Span]) {
-  require a.is_right(spans), b.is_right(spans), are_apart(a, b)
+  require spans.size <= 1 << 56, a.is_right(spans), b.is_right(spans), are_apart(a, b)
 
   claim are_distinct(a, b) and are_distinct(b, a)
 
