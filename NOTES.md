@@ -4,7 +4,7 @@
 - **How large may a coordinate be?** The spec only says "bounded". We take -1,000,000,000 to 1,000,000,000, a round bound at which every product still fits in 128 bits. That holds longitudes in millionths of a degree, but not in ten-millionths.
 - **What is a point where two segments cross and a third one ends?** We call it a crossing, since the crossing is what a checker mustn't miss. The report says of each segment whether it ends there.
 - **Are the ends of a shared stretch also meeting points?** We say no, unless some two segments share that point and nothing more. Otherwise each overlap would also show up as two touches.
-- **How are three or more overlapping segments reported?** As with points, we name them together: a stretch lasts for as long as the same segments share it.
+- **How are three or more overlapping segments reported?** As with points, we name them together: a stretch lasts for as long as the same segments share it. So n segments that lie one inside another make about n² names. Saying only which segments join and leave would keep that small, but the user would have to work out who shares each stretch.
 
 ## Rules that must always hold
 1. No meeting is missed and none is made up: the pairs are exactly those that testing every pair finds, vertical and zero-length segments included.
