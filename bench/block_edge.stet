@@ -24,5 +24,7 @@ fn time_zigzag(wire: Int) -> Duration {
 
 fn main() {
   // Wire 511 is the last in its block, at any block size that's a power of two up to 1024.
-  if time_zigzag(511) > time_zigzag(10) * 3 { fail TooSlow {} }
+  // It's timed before and after the other, since a busy moment could slow down one run.
+  times = [511, 10, 511].map(wire => time_zigzag(wire))
+  if min(times[0], times[2]) > times[1] * 3 { fail TooSlow {} }
 }
