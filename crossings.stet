@@ -260,6 +260,8 @@ pub fn find<Label>(segments: [Segment<Label>]) -> Report<Label> {
   }
 
   proof meetings_are_complete(found, positions, segments, spans, walk.passed())
+
+  // The sweep is over, which is when `finish` claims that the stretches are right.
   prove walk.passed() < points.final_rank()
   prove sweep.is_quiet(walk.spans(), walk.passed(), points.final_rank())
   shared = walk.finish()

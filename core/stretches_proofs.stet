@@ -195,7 +195,6 @@ proof fn skip_lone_strands(collector: Collector, stop: Stop, from: Int, to: Int)
       if covers(other, span.line(), stop.rank()) { stop.leaving.has(sweep.strand_at(spans, i)) }
     } by {
       geometry.one_line_through(span, other, stop.position)
-      prove stop.leaving.count_of(sweep.strand_at(spans, i)) == 1
     }
   }
 }

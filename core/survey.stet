@@ -55,6 +55,7 @@ pub fn Survey.finish(take self) -> List<Shared> {
     stretches.are_right(result, before.spans())
   }
 
+  // Nothing happens after the last stop, so the collector has seen everything.
   proof if @passed() < final_rank() and sweep.is_quiet(@spans(), @passed(), final_rank()) {
     stretches.skip_quiet(@collector, @passed(), final_rank())
   }
