@@ -1,11 +1,11 @@
-// Finds every place where labeled line segments meet, with exact coordinates.
+// Finds every place where labeled line segments or paths meet, with exact coordinates.
 
 // This file claims `never panics` and doesn't say `must not panic`. The guards in its generic code
 // rest on the whole proof, so that line would make a user's release fail on them.
 
 pub module
 
-part crossings_proofs
+part crossings_paths, crossings_proofs
 
 import ./core/fraction
 import ./core/geometry { Span, Strand }
