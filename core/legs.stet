@@ -1,0 +1,95 @@
+// Cuts paths into legs, which are what the sweep is given.
+//
+// A leg runs from one bend to the next, however many points are listed along it. If the sweep
+// stopped at those, n paths that share a stretch and each list a different point of it would take
+// n² steps.
+
+import ./geometry { Span, span_between }
+import ./points { Point, Position, position_of }
+
+// A listed point, which is repeated from `position` to `last_position` in its path's list.
+pub data Waypoint { point: Point, position: Size, last_position: Size }
+
+// A straight part of the path at index `path`. A dot is one leg of no length.
+pub data Leg {
+  path: Size,
+  start: Waypoint,
+  end: Waypoint,
+  along: List<Waypoint>,  // Those between the two, from the start on.
+  starts_path: Bool,      // Whether no leg leads to this one.
+  next: Size?,            // Where the leg that carries on from this one is, among all the legs.
+}
+
+pub fn Leg.span(self) -> Span { span_between(@start.point, @end.point) }
+
+// Whether the path runs along this leg in the direction that the sweep does.
+pub fn Leg.is_forward(self) -> Bool { @start.point < @end.point }
+
+// Takes a point of the leg. Returns its position in the path's list if it's listed, and otherwise
+// the position just before it.
+pub fn Leg.position_of(self, here: Position) -> Size {
+  if here.is_at(@start.point) { return @start.position }
+
+  before = if @is_forward() { -1 } else { 1 }
+  passed = @along.partition_point(it => position_of(it.point).compare(here) == before)
+  ahead = if passed < @along.size { @along[passed] } else { @end }
+  behind = if passed > 0 { @along[passed - 1] } else { @start }
+  if here.is_at(ahead.point) { ahead.position } else { behind.last_position }
+}
+
+// Adds a path's legs, in the order that it runs along them.
+pub fn add_path(edit legs: List<Leg>, path: Size, listed: [Point], is_closed: Bool) {
+  require listed.size > 0
+
+  var route = waypoints_of(listed)
+  is_loop = is_closed and route.size > 1
+  if is_loop { route = closed_route(route) }
+
+  first_leg = legs.size
+  last = route.size - 1
+  var from: Size = 0
+  for to in min(1, last)..=last {
+    if to < last and goes_straight(route[from].point, route[to].point, route[to + 1].point) {
+      continue
+    }
+
+    legs.push(Leg {
+      path,
+      start: route[from],
+      end: route[to],
+      along: copy route[min(from + 1, to)..to],
+      starts_path: from == 0 and not is_loop,
+      next: if to < last { legs.size + 1 } else if is_loop { first_leg } else { none },
+    })
+
+    from = to
+  }
+}
+
+fn waypoints_of(listed: [Point]) -> List<Waypoint> {
+  var route = List<Waypoint>()
+  for position, point in listed {
+    if edit route.last() is some(last) and last.point == point {
+      last.last_position = position
+    } else {
+      route.push(Waypoint { point, position, last_position: position })
+    }
+  }
+
+  route
+}
+
+// Returns one lap of a closed path, from a bend and back to it. The first point in the sweep's
+// order is always a bend, where the first in the list may be partway along a leg.
+fn closed_route(route: [Waypoint]) -> List<Waypoint> {
+  require route.size > 1
+
+  lap = if route[route.size - 1].point == route[0].point { route[..route.size - 1] } else { route }
+  bend = lap.find_min_by(it => it.point) else never
+  lap[bend..] + lap[..=bend]
+}
+
+// Whether a path from a through b to c neither bends nor turns back at b.
+fn goes_straight(a: Point, b: Point, c: Point) -> Bool {
+  (a < b) == (b < c) and span_between(a, b).turn_to(span_between(b, c)) == 0
+}
