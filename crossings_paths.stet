@@ -8,8 +8,7 @@ pub type Path<Label> {
   pub readonly label: Label,
   pub readonly points: List<Point>,
   pub readonly is_closed: Bool,
-}
-  where points.size > 0
+} where points.size > 0
 
 // A path was given no points.
 pub data EmptyPath {}
@@ -33,4 +32,51 @@ pub fn Path.closed(take label: Label, pairs: [(Int, Int)]) -> Path<Label>
 fn checked_points(pairs: [(Int, Int)]) -> List<Point> {
   if pairs.is_empty() { fail EmptyPath {} }
   pairs.map(pair => checked_point(pair))
+}
+
+// One time that a path goes through a point. `index` is where the path is in the input, which its
+// label is borrowed from. `position` is where the point is in the path's list, or the position just
+// before it if it isn't listed there.
+pub data Pass<Label> { index: Size, label: read Label, position: Size, ends_here: Bool }
+
+// A point where some two passes cross or touch. `passes` has every pass through it, by index and
+// then by position.
+pub data PathMeeting<Label> { point: ExactPoint, kind: Kind, passes: List<Pass<Label>> }
+
+pub data PathReport<Label> {
+  meetings: List<PathMeeting<Label>>,  // Ordered by x, and then by y.
+}
+
+// Finds every point where the paths meet.
+pub fn find_paths<Label>(paths: [Path<Label>]) -> PathReport<Label> {
+  var all_legs = List<Leg>()
+  for index, path in paths {
+    legs.add_path(edit all_legs, index, path.points, path.is_closed)
+  }
+
+  var found = List<PathMeeting<Label>>(), walk = Survey.new(all_legs.map(leg => leg.span()))
+  while walk.next_stop() is some(stop) {
+    if path_meeting_at(stop, all_legs, paths) is some(meeting) { found.push(meeting) }
+  }
+
+  PathReport { meetings: found }
+}
+
+fn path_meeting_at<Label>(
+  stop: Stop,
+  all_legs: [Leg],
+  paths: [Path<Label>],
+) -> PathMeeting<Label>? {
+  from paths
+
+  visits = passes.visits_at(stop, all_legs)
+  kind = try directions.kind_of(visits.map(it => it.directions))
+  named = visits.map(it => Pass {
+    index: it.path,
+    label: paths[it.path].label,
+    position: it.position,
+    ends_here: it.ends_here,
+  })
+
+  PathMeeting { point: stop.position.exact(), kind, passes: named }
 }

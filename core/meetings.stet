@@ -6,7 +6,7 @@ import ./geometry { Span, Strand, contact, look_crossed, look_overlapped }
 import ./points { Position }
 
 pub type Kind =
-  | crossing  // Some two of the segments cross here.
+  | crossing  // Some two of the segments or passes cross here.
   | touch     // Some two touch here, and no two cross.
 
 pub spec fn all_hold(position: Position, strands: [Strand]) -> Bool {
