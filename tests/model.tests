@@ -4,9 +4,9 @@ import big
 import crossings { Point, Segment }
 
 // The point `(x / scale, y / scale)`, in lowest terms and with a positive scale.
-data Spot { x: i128, y: i128, scale: i128 }
+pub data Spot { x: i128, y: i128, scale: i128 }
 
-type Shared = nothing_at_all | spot(Spot) | stretch(Point, Point)
+pub type Shared = nothing_at_all | spot(Spot) | stretch(Point, Point)
 
 fn gcd(a: i128, b: i128) -> i128 {
   if b == 0 { a.abs() } else { gcd(b, a % b) }
@@ -17,14 +17,14 @@ fn spot_at(x: i128, y: i128, scale: i128) -> Spot {
   Spot { x: x / divisor, y: y / divisor, scale: scale / divisor }
 }
 
-fn spot_of(point: Point) -> Spot { spot_at(point.x, point.y, 1) }
+pub fn spot_of(point: Point) -> Spot { spot_at(point.x, point.y, 1) }
 
 fn ratio_text(n: i128, scale: i128) -> Text {
   divisor = gcd(n, scale)
   if divisor == scale { "{n / scale}" } else { "{n / divisor}/{scale / divisor}" }
 }
 
-fn spot_text(spot: Spot) -> Text {
+pub fn spot_text(spot: Spot) -> Text {
   "({ratio_text(spot.x, spot.scale)}, {ratio_text(spot.y, spot.scale)})"
 }
 
@@ -32,14 +32,14 @@ fn wide(n: i128) -> big.Integer {
   big.Integer.from_int(Int(n >> 40)).shl(40).add_int(Int(n & 0xff_ffff_ffff))
 }
 
-fn is_before(a: Spot, b: Spot) -> Bool {
+pub fn is_before(a: Spot, b: Spot) -> Bool {
   by_x = wide(a.x).mul(wide(b.scale)).compare(wide(b.x).mul(wide(a.scale)))
   by_x < 0 or (by_x == 0 and wide(a.y).mul(wide(b.scale)).compare(wide(b.y).mul(wide(a.scale))) < 0)
 }
 
 fn is_between(n: i128, a: i128, b: i128) -> Bool { min(a, b) <= n <= max(a, b) }
 
-fn holds(segment: Segment<Int>, spot: Spot) -> Bool {
+pub fn holds(segment: Segment<Int>, spot: Spot) -> Bool {
   (p, q, scale) = (segment.start, segment.end, spot.scale)
   is_between(spot.x, scale * p.x, scale * q.x)
     and is_between(spot.y, scale * p.y, scale * q.y)
@@ -50,7 +50,7 @@ fn ends_at(segment: Segment<Int>, spot: Spot) -> Bool {
   spot.scale == 1 and (spot_of(segment.start) == spot or spot_of(segment.end) == spot)
 }
 
-fn shared_by(a: Segment<Int>, b: Segment<Int>) -> Shared {
+pub fn shared_by(a: Segment<Int>, b: Segment<Int>) -> Shared {
   (rx, ry) = (i128(a.end.x - a.start.x), i128(a.end.y - a.start.y))
   (sx, sy) = (i128(b.end.x - b.start.x), i128(b.end.y - b.start.y))
   scale = rx * sy - ry * sx

@@ -1,0 +1,102 @@
+// Compares `find_paths` with the model, on drawings that are full of special cases.
+import crossings { Path }
+import random
+
+import ./path_model
+
+const far = crossings.max_coordinate
+
+type Pairs = List<(Int, Int)>
+
+type Style =
+  | crowded    // A grid so small that most points are shared or repeated.
+  | roomy      // A grid on which most crossings are at fractions.
+  | streets    // Short level and vertical steps, so that paths often join, part and turn back.
+  | one_line   // Paths that go to and fro on the same line.
+  | tracing    // Paths that follow one loop for some way, or for more than a lap.
+  | hub        // Paths that keep coming back to one point.
+  | stretched  // A small grid, spread over the whole range.
+  | corners    // Points within a few units of the range's corners, so directions are very close.
+
+fn draw_coordinate(style: Style, edit rng: random.Rng) -> Int {
+  match style {
+    :roomy => rng.between(-20, 20)
+    :stretched => rng.between(-2, 2) * (far / 2)
+    :corners => (far - rng.below(3)) * (2 * rng.below(2) - 1)
+    :crowded => rng.between(-1, 1)
+    else => rng.between(-2, 2)
+  }
+}
+
+fn draw_point(style: Style, edit rng: random.Rng) -> (Int, Int) {
+  (draw_coordinate(style, edit rng), draw_coordinate(style, edit rng))
+}
+
+fn draw_pairs(style: Style, track: Pairs, edit rng: random.Rng) -> Pairs {
+  var pairs: Pairs = [], last = draw_point(style, edit rng)
+  first = rng.below(track.size)
+  count = if style == :tracing and rng.chance(0.5) { track.size } else { rng.between(1, 8) }
+  for i in 0..count {
+    step = rng.between(-2, 2)
+    last = match style {
+      :streets => if rng.chance(0.5) { (last.0 + step, last.1) } else { (last.0, last.1 + step) }
+      :one_line => (2 * step, -3 * step)
+      :tracing => track[(first + i) % track.size]
+      :hub if i % 2 == 1 => (0, 0)
+      else => draw_point(style, edit rng)
+    }
+
+    pairs.push(last)
+  }
+
+  if rng.chance(0.5) { pairs.reverse() }
+  pairs
+}
+
+fn path_of(label: Int, pairs: [(Int, Int)], is_closed: Bool) -> Path<Int> {
+  if is_closed { Path.closed(label, pairs) } else { Path.open(label, pairs) }
+}
+
+// Each path's label is its index plus 100.
+fn draw_many(count: Size, style: Style, edit rng: random.Rng) -> List<Path<Int>> {
+  track = List.filled_by(rng.between(3, 6), _ => draw_point(style, edit rng))
+  List.filled_by(count, i => path_of(100 + i, draw_pairs(style, track, edit rng), rng.chance(0.5)))
+}
+
+fn draw(style: Style, edit rng: random.Rng) -> List<Path<Int>> {
+  draw_many(rng.between(1, 5), style, edit rng)
+}
+
+fn meetings_of(paths: [Path<Int>]) -> List<Text> {
+  crossings.find_paths(paths).meetings.map(meeting => {
+    expect meeting.passes.all(it => it.label == paths[it.index].label)
+    names = meeting.passes.map(it => {
+      if it.ends_here { "[{it.index}:{it.position}]" } else { "{it.index}:{it.position}" }
+    })
+
+    "{meeting.kind} {meeting.point} {names.join(" ")}"
+  })
+}
+
+fn expect_same_as_model(paths: [Path<Int>]) {
+  expect meetings_of(paths) == path_model.meetings(paths)
+}
+
+test "paths meet where the model says that they do" (seed: u32) {
+  var rng = random.new(seed)
+  for style in Style.all { expect_same_as_model(draw(style, edit rng)) }
+}
+
+test "they do for every path of up to five points on a grid of six" {
+  for size in 1..=5 {
+    for code in 0..6.pow(size) {
+      pairs = List.filled_by(size, i => (code / 6.pow(i) % 3, code / 6.pow(i) / 3 % 2))
+      for is_closed in [false, true] { expect_same_as_model([path_of(100, pairs, is_closed)]) }
+    }
+  }
+}
+
+test "they do when many paths are crowded together" {
+  var rng = random.new(1)
+  expect_same_as_model(draw_many(25, each(Style.all), edit rng))
+}
