@@ -7,6 +7,7 @@ pub module
 
 part crossings_paths, crossings_proofs
 
+import ./core/chains { Chain }
 import ./core/directions
 import ./core/fraction
 import ./core/geometry { Span, Strand }
@@ -148,8 +149,8 @@ spec fn cross_or_touch<Label>(a: Segment<Label>, b: Segment<Label>) -> Bool {
   a.contact(b) is some(:crossing(_) | :touch(_))
 }
 
-// A segment in a stretch or a pair. `index` is its position in the input, which its label is
-// borrowed from.
+// A segment or a path in a stretch, or a segment in a pair. `index` is its position in the input,
+// which its label is borrowed from.
 pub data Member<Label> { index: Size, label: read Label }
 
 // A part of a line that two or more segments share, for as long as it's the same ones. `start` is

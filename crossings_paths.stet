@@ -43,11 +43,17 @@ pub data Pass<Label> { index: Size, label: read Label, position: Size, ends_here
 // then by position.
 pub data PathMeeting<Label> { point: ExactPoint, kind: Kind, passes: List<Pass<Label>> }
 
+// A part that's run along more than once, for as long as the same runs stay together. `points` has
+// its ends and its bends, in whichever order comes first. A ring never stops, and doesn't repeat
+// its start. `paths` names a path once for each run, in the order of the input.
+pub data PathStretch<Label> { points: List<Point>, is_ring: Bool, paths: List<Member<Label>> }
+
 pub data PathReport<Label> {
-  meetings: List<PathMeeting<Label>>,  // Ordered by x, and then by y.
+  meetings: List<PathMeeting<Label>>,   // Ordered by x, and then by y.
+  stretches: List<PathStretch<Label>>,  // Ordered by their points.
 }
 
-// Finds every point where the paths meet.
+// Finds every point where the paths meet, and every stretch that they share.
 pub fn find_paths<Label>(paths: [Path<Label>]) -> PathReport<Label> {
   var all_legs = List<Leg>()
   for index, path in paths {
@@ -59,7 +65,8 @@ pub fn find_paths<Label>(paths: [Path<Label>]) -> PathReport<Label> {
     if path_meeting_at(stop, all_legs, paths) is some(meeting) { found.push(meeting) }
   }
 
-  PathReport { meetings: found }
+  shared = chains.chains_of(walk.finish(), all_legs)
+  PathReport { meetings: found, stretches: shared.map(chain => path_stretch_of(chain, paths)) }
 }
 
 fn path_meeting_at<Label>(
@@ -79,4 +86,11 @@ fn path_meeting_at<Label>(
   })
 
   PathMeeting { point: stop.position.exact(), kind, passes: named }
+}
+
+fn path_stretch_of<Label>(chain: Chain, paths: [Path<Label>]) -> PathStretch<Label> {
+  from paths
+
+  members = chain.paths.map(index => Member { index, label: paths[index].label })
+  PathStretch { points: chain.points, is_ring: chain.is_ring, paths: members }
 }

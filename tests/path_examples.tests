@@ -6,15 +6,22 @@ const far = crossings.max_coordinate
 fn open(label: Str, pairs: [(Int, Int)]) -> Path<Text> { Path<Text>.open(label, pairs) }
 fn closed(label: Str, pairs: [(Int, Int)]) -> Path<Text> { Path<Text>.closed(label, pairs) }
 
-// A pass is written as its label and its position, in brackets if it ends at the meeting.
+// Describes the meetings and then the stretches. A pass is written as its label and its position,
+// in brackets if it ends at the meeting.
 fn report_of(paths: [Path<Text>]) -> List<Text> {
   report = crossings.find_paths(paths)
-  report.meetings.map(meeting => {
+  meetings = report.meetings.map(meeting => {
     names = meeting.passes.map(it => {
       if it.ends_here { "[{it.label}{it.position}]" } else { "{it.label}{it.position}" }
     })
 
     "{meeting.kind} {meeting.point} {names.join(" ")}"
+  })
+
+  meetings + report.stretches.map(stretch => {
+    course = stretch.points.map(point => "{point}").join(" ")
+    names = stretch.paths.map(it => "{it.label}").join(" ")
+    "{if stretch.is_ring { "ring" } else { "stretch" }} {course} {names}"
   })
 }
 
@@ -62,6 +69,66 @@ test "a path can cross itself" {
 test "a closed dot ends where it is" {
   dot = closed("B", [(2, 0), (2, 0)])
   expect report_of([open("A", [(0, 0), (4, 0)]), dot]) == ["touch (2, 0) A0 [B0]"]
+}
+
+test "a stretch follows bends, and stops where a run joins or parts" {
+  a = open("A", [(0, 0), (10, 0), (10, 10)])
+  b = open("B", [(2, -3), (2, 0), (6, 0), (10, 0), (10, 5), (7, 5)])
+  expect report_of([a, b]) == ["stretch (2, 0) (10, 0) (10, 5) A B"]
+  expect report_of([a, b, open("C", [(10, 2), (10, 8)])]) == [
+    "stretch (2, 0) (10, 0) (10, 2) A B",
+    "stretch (10, 2) (10, 5) A B C",
+    "stretch (10, 5) (10, 8) A C",
+  ]
+}
+
+test "a stretch that never stops is a ring" {
+  a = closed("A", [(0, 0), (4, 0), (4, 4), (0, 4)])
+  b = closed("B", [(4, 2), (4, 0), (0, 0), (0, 4), (4, 4)])
+  expect report_of([a, b]) == ["ring (0, 0) (0, 4) (4, 4) (4, 0) A B"]
+}
+
+test "a path that goes round twice makes a ring with itself" {
+  twice = closed("A", [(4, 0), (0, 4), (0, 0), (4, 0), (0, 4), (0, 0)])
+  expect report_of([twice]) == ["ring (0, 0) (0, 4) (4, 0) A A"]
+}
+
+test "a ring that comes to its first point twice starts toward the first neighbor" {
+  loops = [(0, 0), (5, 4), (5, 2), (0, 0), (5, -1), (4, -3)]
+  expect report_of([closed("A", loops), closed("B", loops)])
+    == ["touch (0, 0) A0 A3 B0 B3", "ring (0, 0) (4, -3) (5, -1) (0, 0) (5, 2) (5, 4) A B"]
+}
+
+test "a stretch that stops where it began isn't a ring" {
+  a = closed("A", [(0, 0), (4, 0), (0, 4)])
+  b = open("B", [(2, 0), (4, 0), (0, 4), (0, 0), (2, 0)])
+  expect report_of([a, b])
+    == ["touch (2, 0) A0 [B0] [B4]", "stretch (2, 0) (0, 0) (0, 4) (4, 0) (2, 0) A B"]
+}
+
+test "a path that turns straight back shares a stretch with itself" {
+  expect report_of([open("A", [(0, 0), (10, 0), (4, 0)])]) == ["stretch (4, 0) (10, 0) A A"]
+  expect report_of([closed("A", [(0, 0), (10, 0)])]) == ["stretch (0, 0) (10, 0) A A"]
+}
+
+test "paths that run together don't cross, whichever sides they part on" {
+  a = open("A", [(0, 0), (9, 0)])
+  expect report_of([a, open("B", [(2, -1), (2, 0), (5, 0), (5, 1)])])
+    == ["stretch (2, 0) (5, 0) A B"]
+}
+
+test "three paths that fork don't meet, until a dot is there" {
+  a = open("A", [(-5, 0), (0, 0), (5, 0)])
+  b = open("B", [(-5, 0), (0, 0), (0, 5)])
+  c = open("C", [(5, 0), (0, 0), (0, 5)])
+  stretches: List<Text> = [
+    "stretch (-5, 0) (0, 0) A B",
+    "stretch (0, 0) (0, 5) B C",
+    "stretch (0, 0) (5, 0) A C",
+  ]
+  touch: List<Text> = ["touch (0, 0) A1 B1 C1 [D0]"]
+  expect report_of([a, b, c]) == stretches
+  expect report_of([a, b, c, open("D", [(0, 0)])]) == touch + stretches
 }
 
 // This can't be copied, compared or printed.
