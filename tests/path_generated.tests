@@ -78,11 +78,19 @@ fn meetings_of(paths: [Path<Int>]) -> List<Text> {
   })
 }
 
-fn expect_same_as_model(paths: [Path<Int>]) {
-  expect meetings_of(paths) == path_model.meetings(paths)
+fn stretches_of(paths: [Path<Int>]) -> List<Text> {
+  crossings.find_paths(paths).stretches.map(stretch => {
+    expect stretch.paths.all(it => it.label == paths[it.index].label)
+    "{stretch.points} {stretch.is_ring} {stretch.paths.map(it => it.index)}"
+  })
 }
 
-test "paths meet where the model says that they do" (seed: u32) {
+fn expect_same_as_model(paths: [Path<Int>]) {
+  expect meetings_of(paths) == path_model.meetings(paths)
+  expect stretches_of(paths) == path_model.stretches(paths)
+}
+
+test "paths meet and run together where the model says that they do" (seed: u32) {
   var rng = random.new(seed)
   for style in Style.all { expect_same_as_model(draw(style, edit rng)) }
 }

@@ -112,3 +112,74 @@ pub fn meetings(paths: [Path<Int>]) -> List<Text> {
 
   lines
 }
+
+// Cuts every step at every listed point that's on it. Returns each way along each of the pieces,
+// with the index of the path for each run along it.
+fn runs_by_piece(paths: [Path<Int>]) -> Map<(Point, Point), List<Int>> {
+  listed = Set.of(paths.flat_map(path => path.points)).keys().sorted()
+  var runs = Map<(Point, Point), List<Int>>()
+  for index, path in paths {
+    for step in steps_of(path) {
+      cuts = listed.filter(point => holds(step, spot_of(point)))
+      for i in 1..cuts.size {
+        runs.get_or_insert((cuts[i - 1], cuts[i]), []).push(index)
+        runs.get_or_insert((cuts[i], cuts[i - 1]), []).push(index)
+      }
+    }
+  }
+
+  runs
+}
+
+// A stretch comes to `here` from a neighboring cut. Returns where it goes, unless it stops.
+fn way_on(from: Point, here: Point, paths: [Path<Int>]) -> Direction? {
+  back = direction(here, from)
+  passes = passes_through(spot_of(here), paths)
+  runs = passes.filter(it => it.ways.has(back))
+
+  // No run may end, turn back or part from the others, and no other may join them.
+  on = try runs[0].ways.first_where(way => way != back)
+  if runs.any(it => not it.ways.has(on)) { return none }
+  if passes.any(it => it.ways.has(on) and not it.ways.has(back)) { return none }
+  on
+}
+
+// Leaves out the points where the direction doesn't change.
+fn corners(course: [Point], is_ring: Bool) -> List<Point> {
+  var kept = List<Point>()
+  for i, point in course {
+    (before, after) = (course[(i - 1).floor_mod(course.size)], course[(i + 1) % course.size])
+    is_end = not is_ring and (i == 0 or i == course.size - 1)
+    if is_end or direction(before, point) != direction(point, after) { kept.push(point) }
+  }
+
+  kept
+}
+
+// Describes each stretch by its points and its paths' indexes. It follows each from every piece
+// that it could be listed from, both ways, and keeps the list that comes first.
+pub fn stretches(paths: [Path<Int>]) -> List<Text> {
+  runs = runs_by_piece(paths)
+  shared = runs.keys().filter(piece => (runs.get(piece) else []).size > 1)
+  var lists = Map<List<(Point, Point)>, (List<Point>, Bool, List<Int>)>()
+  for first in shared {
+    var pieces: List<(Point, Point)> = [first], is_ring = false
+    while not is_ring {
+      (from, here) = pieces[pieces.size - 1]
+      way = way_on(from, here, paths) else break
+      next = shared.first_where(((a, b)) => a == here and direction(a, b) == way) else panic("lost")
+      if next == first { is_ring = true } else { pieces.push(next) }
+    }
+
+    // This began partway along a stretch that has ends.
+    if not is_ring and way_on(first.1, first.0, paths) is not none { continue }
+
+    var course = pieces.map(piece => piece.0)
+    if not is_ring { course.push(pieces[pieces.size - 1].1) }
+    found = (corners(course, is_ring), is_ring, runs.get(first) else [])
+    edit best = lists.get_or_insert(pieces.map(((a, b)) => (min(a, b), max(a, b))).sorted(), found)
+    if found < best { best = found }
+  }
+
+  lists.values().sorted().map(((course, is_ring, indexes)) => "{course} {is_ring} {indexes}")
+}
