@@ -1,5 +1,5 @@
 // Compares `find_paths` with the model, on drawings that are full of special cases.
-import crossings { Path }
+import crossings { Path, Segment }
 import random
 
 import ./path_model
@@ -107,4 +107,80 @@ test "they do for every path of up to five points on a grid of six" {
 test "they do when many paths are crowded together" {
   var rng = random.new(1)
   expect_same_as_model(draw_many(25, each(Style.all), edit rng))
+}
+
+// All that `find_paths` reports, apart from indexes, positions and the order of names.
+fn summary_of(paths: [Path<Int>]) -> List<Text> {
+  report = crossings.find_paths(paths)
+  meetings = report.meetings.map(meeting => {
+    names: List<(Int, Bool)> = meeting.passes.map(it => (it.label, it.ends_here))
+    "{meeting.kind} {meeting.point} {names.sorted()}"
+  })
+
+  meetings + report.stretches.map(stretch => {
+    labels: List<Int> = stretch.paths.map(it => it.label)
+    "{stretch.points} {stretch.is_ring} {labels.sorted()}"
+  })
+}
+
+// Returns another list for the same course. It may have more points along the legs, repeat some, go
+// the other way, or start elsewhere if it's closed.
+fn relisted(path: Path<Int>, edit rng: random.Rng) -> Path<Int> {
+  var pairs: Pairs = []
+  for i, a in path.points {
+    pairs.push((a.x, a.y))
+    b = path.points.get(i + 1) else if path.is_closed { path.points[0] } else { a }
+    parts = max((b.x - a.x).abs().gcd((b.y - a.y).abs()), 1)
+    for part in List.filled_by(rng.below(3), _ => rng.between(0, parts)).sorted() {
+      pairs.push((a.x + (b.x - a.x) / parts * part, a.y + (b.y - a.y) / parts * part))
+    }
+  }
+
+  if rng.chance(0.5) { pairs.reverse() }
+  start = if path.is_closed { rng.below(pairs.size) } else { 0 }
+  path_of(path.label, pairs[start..] + pairs[..start], path.is_closed)
+}
+
+test "where and how paths meet depends only on their course" (seed: u32) {
+  var rng = random.new(seed)
+  for style in Style.all {
+    paths = draw(style, edit rng)
+    var others = paths.map(path => relisted(path, edit rng))
+    rng.shuffle(edit others)
+    expect summary_of(others) == summary_of(paths)
+    expect_same_as_model(others)
+  }
+}
+
+test "open paths of two points get what those segments get" (seed: u32) {
+  var rng = random.new(seed)
+  for style in Style.all {
+    ends = List.filled_by(rng.below(20), _ => {
+      (draw_point(style, edit rng), draw_point(style, edit rng))
+    })
+
+    segments = ends.map(((start, end)) => Segment.new(0, start, end))
+    paths = ends.map(((start, end)) => Path.open(0, [start, end]))
+    (expected, found) = (crossings.find(segments), crossings.find_paths(paths))
+
+    expect found.meetings.map(m => (m.point, m.kind, m.passes.map(it => (it.index, it.ends_here))))
+      == expected.meetings.map(
+        m => (m.point, m.kind, m.segments.map(it => (it.index, it.ends_here)))
+      )
+    expect found.stretches.map(s => ("{s.points}", s.is_ring, s.paths.map(it => it.index)))
+      == expected.stretches.map(
+        s => ("[{s.start}, {s.end}]", false, s.segments.map(it => it.index))
+      )
+  }
+}
+
+test "a path that never comes back on itself has nothing to report, however it bends" (seed: u32) {
+  var rng = random.new(seed), x = 0
+  pairs = List.filled_by(rng.between(1, 20), _ => {
+    x += rng.between(1, 2)
+    (x, rng.between(1, 3))
+  })
+
+  expect summary_of([Path.open(0, pairs)]).is_empty()
+  expect summary_of([Path.closed(0, pairs + [(x, 0), (0, 0), (0, 3)])]).is_empty()
 }
