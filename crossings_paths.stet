@@ -20,13 +20,33 @@ pub EmptyPath is Shown {
 // Makes an open path from `(x, y)` pairs, which may come from outside the program.
 pub fn Path.open(take label: Label, pairs: [(Int, Int)]) -> Path<Label>
     fails EmptyPath | OutOfRange {
+  claim succeeds == are_acceptable(pairs)
+  claim if fails EmptyPath(_) { pairs.size == 0 }
+  claim if fails OutOfRange(_) { pairs.size > 0 }
+  claim if succeeds { result.lists(pairs) and not result.is_closed }
+  claim if succeeds { identical(result.label, old label) }
+
   Path { label, points: checked_points(pairs), is_closed: false }
 }
 
 // Like `open`, for a path that returns to its first point.
 pub fn Path.closed(take label: Label, pairs: [(Int, Int)]) -> Path<Label>
     fails EmptyPath | OutOfRange {
+  claim succeeds == are_acceptable(pairs)
+  claim if fails EmptyPath(_) { pairs.size == 0 }
+  claim if fails OutOfRange(_) { pairs.size > 0 }
+  claim if succeeds { result.lists(pairs) and result.is_closed }
+  claim if succeeds { identical(result.label, old label) }
+
   Path { label, points: checked_points(pairs), is_closed: true }
+}
+
+spec fn are_acceptable(pairs: [(Int, Int)]) -> Bool {
+  pairs.size > 0 and every (x, y) in pairs { x.abs() <= 1_000_000_000 and y.abs() <= 1_000_000_000 }
+}
+
+spec fn Path.lists(self, pairs: [(Int, Int)]) -> Bool {
+  @points.size == pairs.size and every i, point in @points { (point.x, point.y) == pairs[i] }
 }
 
 fn checked_points(pairs: [(Int, Int)]) -> List<Point> {
