@@ -8,13 +8,13 @@ pub module
 part crossings_paths, crossings_proofs
 
 import ./core/chains { Chain }
-import ./core/directions
 import ./core/fraction
 import ./core/geometry { Span, Strand }
 import ./core/legs { Leg }
 import ./core/meetings
 import ./core/pairs
-import ./core/passes
+import ./core/passes { Junction }
+import ./core/path_survey
 import ./core/points { Position, Rational }
 import ./core/stretches
 import ./core/survey { Survey }

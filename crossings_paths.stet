@@ -80,32 +80,24 @@ pub fn find_paths<Label>(paths: [Path<Label>]) -> PathReport<Label> {
     legs.add_path(edit all_legs, index, path.points, path.is_closed)
   }
 
-  var found = List<PathMeeting<Label>>(), walk = Survey.new(all_legs.map(leg => leg.span()))
-  while walk.next_stop() is some(stop) {
-    if path_meeting_at(stop, all_legs, paths) is some(meeting) { found.push(meeting) }
+  found = path_survey.findings_of(all_legs)
+  PathReport {
+    meetings: found.junctions.map(junction => path_meeting_of(junction, paths)),
+    stretches: found.chains.map(chain => path_stretch_of(chain, paths)),
   }
-
-  shared = chains.chains_of(walk.finish(), all_legs)
-  PathReport { meetings: found, stretches: shared.map(chain => path_stretch_of(chain, paths)) }
 }
 
-fn path_meeting_at<Label>(
-  stop: Stop,
-  all_legs: [Leg],
-  paths: [Path<Label>],
-) -> PathMeeting<Label>? {
+fn path_meeting_of<Label>(junction: Junction, paths: [Path<Label>]) -> PathMeeting<Label> {
   from paths
 
-  visits = passes.visits_at(stop, all_legs)
-  kind = try directions.kind_of(visits.map(it => it.directions))
-  named = visits.map(it => Pass {
+  named = junction.visits.map(it => Pass {
     index: it.path,
     label: paths[it.path].label,
     position: it.position,
     ends_here: it.ends_here,
   })
 
-  PathMeeting { point: stop.position.exact(), kind, passes: named }
+  PathMeeting { point: junction.place.exact(), kind: junction.kind, passes: named }
 }
 
 fn path_stretch_of<Label>(chain: Chain, paths: [Path<Label>]) -> PathStretch<Label> {

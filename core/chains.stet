@@ -23,7 +23,7 @@ fn Tip.point(self, pieces: [Shared]) -> Point {
 
 // Takes the pieces in order of their starts and then their ends. Returns the chains in order of
 // their points.
-pub fn chains_of(pieces: [Shared], all_legs: [Leg]) -> List<Chain> {
+internal fn chains_of(pieces: [Shared], all_legs: [Leg]) -> List<Chain> {
   joints = joints_between(pieces, all_legs)
   var chains = List<Chain>(), is_used = List.filled(pieces.size, false)
   for piece in 0..pieces.size {

@@ -1,39 +1,48 @@
-// The times that paths go through one of the sweep's stops.
+// Whether the paths that go through one of the sweep's stops meet there.
 
 import ./directions { Directions, bearing, toward }
 import ./legs { Leg }
+import ./meetings { Kind }
 import ./points { Position }
 import ./sweep { Stop }
 
-// `position` is in the path's list. A dot has no directions.
-pub data Visit { path: Size, position: Size, ends_here: Bool, directions: Directions? }
+// A pass without its label. `position` is in the path's list.
+pub data Visit { path: Size, position: Size, ends_here: Bool }
 
-// Takes a stop of a sweep over the legs. Returns its passes, by path and then by position.
-pub fn visits_at(stop: Stop, all_legs: [Leg]) -> List<Visit> {
+// A meeting without its labels. `visits` is ordered by path and then by position.
+pub data Junction { place: Position, kind: Kind, visits: List<Visit> }
+
+// Takes a stop of a sweep over the legs. Returns none if no two passes cross or touch there.
+internal fn junction_at(stop: Stop, all_legs: [Leg]) -> Junction? {
+  here = stop.position
   strands = stop.arriving + stop.starting
-  var visits = strands.filter_map(it => visit_along(all_legs[it.index], stop.position, all_legs))
-  visits.sort_by(it => (it.path, it.position))
-  visits
+  passing = strands.filter(it => makes_pass(all_legs[it.index], here))
+  kind =
+    try directions.kind_of(passing.map(it => directions_at(all_legs[it.index], here, all_legs)))
+
+  var visits = passing.map(it => visit_at(all_legs[it.index], here))
+  visits.sort_with((a, b) => (a.path, a.position) < (b.path, b.position))
+  Junction { place: here, kind, visits }
 }
 
-// Two legs share the point at a bend, and make one pass. It's returned for the leg that ends there,
-// and the other gets none.
-fn visit_along(leg: Leg, here: Position, all_legs: [Leg]) -> Visit? {
+// Two legs share the point at a bend, but that's one pass. It belongs to the leg that ends there.
+fn makes_pass(leg: Leg, here: Position) -> Bool {
+  leg.starts_path or not here.is_at(leg.start.point)
+}
+
+// Returns none for a dot.
+fn directions_at(leg: Leg, here: Position, all_legs: [Leg]) -> Directions? {
   (start, end) = (leg.start.point, leg.end.point)
-  if here.is_at(start) and not leg.starts_path { return none }
+  if start == end { return none }
 
-  directions: Directions? = if start == end {
-    none
-  } else if here.is_at(start) {
-    toward(bearing(start, end), bearing(start, end))
-  } else if not here.is_at(end) {
-    toward(bearing(end, start), bearing(start, end))
-  } else if leg.next is some(next) {
-    toward(bearing(end, start), bearing(end, all_legs[next].end.point))
-  } else {
-    toward(bearing(end, start), bearing(end, start))
-  }
+  (back, on) = (bearing(end, start), bearing(start, end))
+  if here.is_at(start) { return toward(on, on) }
+  if not here.is_at(end) { return toward(back, on) }
+  next = leg.next else return toward(back, back)
+  toward(back, bearing(end, all_legs[next].end.point))
+}
 
-  ends_here = here.is_at(start) or (here.is_at(end) and leg.next is none)
-  Visit { path: leg.path, position: leg.position_of(here), ends_here, directions }
+fn visit_at(leg: Leg, here: Position) -> Visit {
+  ends_here = here.is_at(leg.start.point) or (here.is_at(leg.end.point) and leg.next is none)
+  Visit { path: leg.path, position: leg.position_of(here), ends_here }
 }
