@@ -10,7 +10,7 @@ part crossings_paths, crossings_proofs
 import ./core/chains { Chain }
 import ./core/fraction
 import ./core/geometry { Span, Strand }
-import ./core/legs { Leg }
+import ./core/legs { Legs }
 import ./core/meetings
 import ./core/pairs
 import ./core/passes { Junction }

@@ -63,10 +63,24 @@ pub data Pass<Label> { index: Size, label: read Label, position: Size, ends_here
 // then by position.
 pub data PathMeeting<Label> { point: ExactPoint, kind: Kind, passes: List<Pass<Label>> }
 
+spec fn PathMeeting.is_of(self, paths: [Path<Label>]) -> Bool {
+  @passes.size >= 2
+    and @passes.sorted((a, b) => (a.index, a.position) < (b.index, b.position))
+    and every it in @passes {
+      it.index < paths.size and identical(it.label, paths[it.index].label)
+    }
+}
+
 // A part that's run along more than once, for as long as the same runs stay together. `points` has
 // its ends and its bends, in whichever order comes first. A ring never stops, and doesn't repeat
 // its start. `paths` names a path once for each run, in the order of the input.
 pub data PathStretch<Label> { points: List<Point>, is_ring: Bool, paths: List<Member<Label>> }
+
+spec fn PathStretch.is_of(self, paths: [Path<Label>]) -> Bool {
+  @paths.size >= 2 and every it in @paths {
+    it.index < paths.size and identical(it.label, paths[it.index].label)
+  }
+}
 
 pub data PathReport<Label> {
   meetings: List<PathMeeting<Label>>,   // Ordered by x, and then by y.
@@ -75,12 +89,37 @@ pub data PathReport<Label> {
 
 // Finds every point where the paths meet, and every stretch that they share.
 pub fn find_paths<Label>(paths: [Path<Label>]) -> PathReport<Label> {
-  var all_legs = List<Leg>()
+  claim never panics
+  claim terminates
+
+  // A meeting has two or more passes, in order and with their own paths' labels.
+  claim every meeting in result.meetings { meeting.is_of(paths) }
+
+  // The meetings are in order, so no point comes twice.
+  claim every j, later in result.meetings {
+    every i in 0..j { points.is_before(result.meetings[i].point, later.point) }
+  }
+
+  // A stretch has two or more runs, with their own paths' labels, and the stretches are in order.
+  claim every stretch in result.stretches { stretch.is_of(paths) }
+  claim result.stretches.sorted((a, b) => a.points < b.points)
+
+  var all_legs = Legs.new()
   for index, path in paths {
-    legs.add_path(edit all_legs, index, path.points, path.is_closed)
+    invariant every leg in all_legs.all { leg.path < index }
+
+    all_legs.add_path(index, path.points, path.is_closed)
   }
 
   found = path_survey.findings_of(all_legs)
+  prove every j, later in found.junctions {
+    every i in 0..j {
+      points.is_before(found.junctions[i].place.exact(), later.place.exact())
+    }
+  } by {
+    points.exact_keeps_order(found.junctions[i].place, later.place)
+  }
+
   PathReport {
     meetings: found.junctions.map(junction => path_meeting_of(junction, paths)),
     stretches: found.chains.map(chain => path_stretch_of(chain, paths)),
@@ -89,6 +128,8 @@ pub fn find_paths<Label>(paths: [Path<Label>]) -> PathReport<Label> {
 
 fn path_meeting_of<Label>(junction: Junction, paths: [Path<Label>]) -> PathMeeting<Label> {
   from paths
+
+  proved require every it in junction.visits { it.path < paths.size }
 
   named = junction.visits.map(it => Pass {
     index: it.path,
@@ -102,6 +143,8 @@ fn path_meeting_of<Label>(junction: Junction, paths: [Path<Label>]) -> PathMeeti
 
 fn path_stretch_of<Label>(chain: Chain, paths: [Path<Label>]) -> PathStretch<Label> {
   from paths
+
+  proved require every index in chain.paths { index < paths.size }
 
   members = chain.paths.map(index => Member { index, label: paths[index].label })
   PathStretch { points: chain.points, is_ring: chain.is_ring, paths: members }

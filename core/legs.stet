@@ -4,6 +4,8 @@
 // stopped at those, n paths that share a stretch and each list a different point of it would take
 // n² steps.
 
+must not panic
+
 import ./geometry { Span, span_between }
 import ./points { Point, Position, position_of }
 
@@ -37,29 +39,54 @@ pub fn Leg.position_of(self, here: Position) -> Size {
   if here.is_at(ahead.point) { ahead.position } else { behind.last_position }
 }
 
+// The legs of all the paths.
+pub type Legs { pub readonly all: List<Leg> = [] }
+  claim are_linked(@all)
+
+pub spec fn are_linked(legs: [Leg]) -> Bool {
+  every leg in legs {
+    if leg.next is some(next) { next < legs.size }
+  }
+}
+
+pub fn Legs.new() -> Legs { Legs {} }
+
 // Adds a path's legs, in the order that it runs along them.
-pub fn add_path(edit legs: List<Leg>, path: Size, listed: [Point], is_closed: Bool) {
+pub fn Legs.add_path(edit self, path: Size, listed: [Point], is_closed: Bool) {
+  spec before = old @all
+
   require listed.size > 0
+
+  claim @all.size > before.size and @all[..before.size] == before
+  claim every i in before.size..@all.size { @all[i].path == path }
 
   var route = waypoints_of(listed)
   is_loop = is_closed and route.size > 1
   if is_loop { route = closed_route(route) }
 
-  first_leg = legs.size
+  first_leg = @all.size
   last = route.size - 1
   var from: Size = 0
-  for to in min(1, last)..=last {
+  for to in min(1, last)..route.size {
+    invariant from <= to and from <= last
+    invariant @all.size >= first_leg and @all[..first_leg] == before
+    invariant every i in first_leg..@all.size { @all[i].path == path }
+    invariant to <= last or (@all.size > first_leg and are_linked(@all))
+    invariant every leg in @all {
+      if leg.next is some(next) { next <= @all.size }
+    }
+
     if to < last and goes_straight(route[from].point, route[to].point, route[to + 1].point) {
       continue
     }
 
-    legs.push(Leg {
+    @all.push(Leg {
       path,
       start: route[from],
       end: route[to],
       along: copy route[min(from + 1, to)..to],
       starts_path: from == 0 and not is_loop,
-      next: if to < last { legs.size + 1 } else if is_loop { first_leg } else { none },
+      next: if to < last { @all.size + 1 } else if is_loop { first_leg } else { none },
     })
 
     from = to
@@ -67,6 +94,8 @@ pub fn add_path(edit legs: List<Leg>, path: Size, listed: [Point], is_closed: Bo
 }
 
 fn waypoints_of(listed: [Point]) -> List<Waypoint> {
+  claim (result.size > 0) == (listed.size > 0)
+
   var route = List<Waypoint>()
   for position, point in listed {
     if edit route.last() is some(last) and last.point == point {

@@ -1,7 +1,7 @@
 fn legs_of(pairs: [(Int, Int)], is_closed: Bool) -> List<Leg> {
-  var legs = List<Leg>()
-  add_path(edit legs, 0, pairs.map(((x, y)) => Point { x, y }), is_closed)
-  legs
+  var legs = Legs.new()
+  legs.add_path(0, pairs.map(((x, y)) => Point { x, y }), is_closed)
+  legs.all
 }
 
 // Describes each leg by its ends, and by the leg that follows it.

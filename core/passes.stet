@@ -1,5 +1,7 @@
 // Whether the paths that go through one of the sweep's stops meet there.
 
+must not panic
+
 import ./directions { Directions, bearing, toward }
 import ./legs { Leg }
 import ./meetings { Kind }
@@ -12,8 +14,20 @@ pub data Visit { path: Size, position: Size, ends_here: Bool }
 // A meeting without its labels. `visits` is ordered by path and then by position.
 pub data Junction { place: Position, kind: Kind, visits: List<Visit> }
 
+pub spec fn Junction.is_of(self, all_legs: [Leg]) -> Bool {
+  @visits.size >= 2
+    and @visits.sorted((a, b) => (a.path, a.position) < (b.path, b.position))
+    and every visit in @visits {
+      any leg in all_legs { leg.path == visit.path }
+    }
+}
+
 // Takes a stop of a sweep over the legs. Returns none if no two passes cross or touch there.
 internal fn junction_at(stop: Stop, all_legs: [Leg]) -> Junction? {
+  proved require legs.are_linked(all_legs)
+  proved require every it in stop.arriving + stop.starting { it.index < all_legs.size }
+  claim if result is some(junction) { junction.place == stop.position and junction.is_of(all_legs) }
+
   here = stop.position
   strands = stop.arriving + stop.starting
   passing = strands.filter(it => makes_pass(all_legs[it.index], here))
@@ -32,6 +46,8 @@ fn makes_pass(leg: Leg, here: Position) -> Bool {
 
 // Returns none for a dot.
 fn directions_at(leg: Leg, here: Position, all_legs: [Leg]) -> Directions? {
+  proved require if leg.next is some(next) { next < all_legs.size }
+
   (start, end) = (leg.start.point, leg.end.point)
   if start == end { return none }
 
