@@ -49,6 +49,8 @@ pub spec fn are_linked(legs: [Leg]) -> Bool {
   }
 }
 
+pub spec fn spans_of(legs: [Leg]) -> [Span] { legs.map(leg => leg.span()) }
+
 pub fn Legs.new() -> Legs { Legs {} }
 
 // Adds a path's legs, in the order that it runs along them.
