@@ -55,3 +55,22 @@ fn main() {
 END
 stet release
 test "$(out/main)" = "(1, 1)"
+
+cat > src/main.stet <<'END'
+import local/crossings { Path }
+
+fn pass_counts(wires: [Path<Text>]) -> List<Int> {
+  claim never panics
+  claim terminates
+  claim every count in result { count >= 2 }
+
+  crossings.find_paths(wires).meetings.map(it => it.passes.size)
+}
+
+fn main() {
+  wires = [Path<Text>.open("a", [(0, 0), (1, 1), (2, 0)]), Path<Text>.open("b", [(1, 0), (1, 2)])]
+  Console.print("{pass_counts(wires)}")
+}
+END
+stet release
+test "$(out/main)" = "[2]"
