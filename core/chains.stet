@@ -123,8 +123,6 @@ fn count_turns(pieces: [Shared], all_legs: [Leg]) -> Map<(Tip, Tip), Int> {
     invariant are_tips_of(at_start, pieces), are_tips_of(at_end, pieces)
 
     for index in shared.indexes {
-      invariant are_tips_of(at_start, pieces), are_tips_of(at_end, pieces)
-
       leg = all_legs[index]
       tip = Tip { piece, is_end: not leg.is_forward() }
       if tip.point(pieces) == leg.start.point { at_start[index] = tip }
@@ -134,8 +132,6 @@ fn count_turns(pieces: [Shared], all_legs: [Leg]) -> Map<(Tip, Tip), Int> {
 
   var turns = Map<(Tip, Tip), Int>()
   for index, leg in all_legs {
-    invariant every key, _ in turns { key.0.piece < pieces.size and key.1.piece < pieces.size }
-
     next = leg.next else continue
     from = at_end[index] else continue
     to = at_start[next] else continue

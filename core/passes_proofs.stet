@@ -49,14 +49,6 @@ proof fn ways_tell_the_kind(passing: [Strand], ways: [Directions?], at: Position
   claim has_meeting(all_legs, at) != every j, b in ways {
     every i in 0..j { directions.run_together(ways[i], b) }
   }
-
-  unfold has_meeting(all_legs, at)
-  prove every j, b in ways {
-    every i in 0..j {
-      directions.run_together(ways[i], b)
-        != meet_at(all_legs, passing[i].index, passing[j].index, at)
-    }
-  }
 }
 
 proof fn visits_are_right(
@@ -71,13 +63,6 @@ proof fn visits_are_right(
   require is_permutation(visits, unsorted)
 
   claim are_visits_at(visits, at, all_legs)
-
-  unfold are_visits_at(visits, at, all_legs)
-  prove every leg in all_legs {
-    if passes_through(leg, at) { unsorted.has(visit_at(leg, at)) }
-  }
-
-  prove every visit in visits { unsorted.has(visit) }
 }
 
 // Passes that were already together on their way to a point share that direction.
@@ -101,9 +86,6 @@ proof fn has_way_back(leg: Leg, at: Position, all_legs: [Leg]) {
       and (ways.low == leg.span().steepness() + (1 << 101)
         or ways.high == leg.span().steepness() + (1 << 101))
   }
-
-  geometry.reaches_its_ends(leg.span(), at)
-  unfold ways_of(leg, at, all_legs)
 }
 
 pub proof fn skip_quiet(junctions: [Junction], all_legs: [Leg], from: Int, to: Int) {
@@ -115,15 +97,12 @@ pub proof fn skip_quiet(junctions: [Junction], all_legs: [Leg], from: Int, to: I
   prove every at: Position {
     if from < at.rank() < to { not has_meeting(all_legs, at) }
   } by {
-    unfold has_meeting(all_legs, at)
     prove every i in 0..all_legs.size {
       every j in 0..all_legs.size {
         if from < at.rank() < to { not meet_at(all_legs, i, j, at) }
       }
     } by {
       if meet_at(all_legs, i, j, at) { meeting_is_new(all_legs, i, j, at) }
-      prove legs.spans_of(all_legs)[i] == all_legs[i].span()
-        and legs.spans_of(all_legs)[j] == all_legs[j].span()
     }
   }
 }
@@ -159,10 +138,5 @@ proof fn same_point_meets(all_legs: [Leg], p: Position, q: Position) {
     geometry.reaches_its_ends(leg.span(), p)
     geometry.reaches_its_ends(leg.span(), q)
     if leg.span().reaches(p) { geometry.same_rank_is_reached(leg.span(), q, p) }
-    unfold ways_of(leg, p, all_legs)
-    unfold ways_of(leg, q, all_legs)
   }
-
-  unfold has_meeting(all_legs, p)
-  unfold has_meeting(all_legs, q)
 }

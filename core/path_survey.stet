@@ -28,7 +28,7 @@ pub fn findings_of(cut: Legs) -> Findings {
       it.is_of(all_legs) and it.is_right(all_legs) and it.place.rank() <= walk.passed()
     }
 
-    invariant junctions.strictly_sorted((a, b) => a.place.rank() < b.place.rank())
+    // No meeting has been missed so far.
     invariant passes.are_found(junctions, all_legs, walk.passed() + 1)
     decreases points.final_rank() - walk.passed()
 
