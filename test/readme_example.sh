@@ -1,24 +1,20 @@
 #!/bin/sh
-# Releases README.md's examples in a project of their own, and compares what they print with
-# README.md.
+# Runs README.md's examples, and compares what they print with README.md. They run inside this
+# project, so they import the package by its own name.
 set -e
-package=$PWD
-folder=$(mktemp -d)
+mkdir -p tmp
+folder=$(mktemp -d tmp/readme_XXXXXX)
 trap 'rm -rf "$folder"' EXIT
 
 # Prints the block of a kind that has a number, counting from 1.
 block() {
   awk -v kind="$1" -v number="$2" '
     /^```/ { is_inside = $0 == "```" kind && ++seen == number; next }
-    is_inside' "$package/README.md"
+    is_inside' README.md
 }
 
-stet new "$folder/app" tool empty
-cd "$folder/app"
-stet add "$package" local/crossings
 for number in 1 2; do
-  block stet $number > src/main.stet
-  stet release
-  out/main > printed.txt
-  block text $number | diff - printed.txt
+  block stet $number | sed 's|^import local/|import |' > "$folder/main.stet"
+  stet run "$folder/main.stet" > "$folder/printed.txt"
+  block text $number | diff - "$folder/printed.txt"
 done
