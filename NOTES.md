@@ -1,7 +1,7 @@
 # Notes
 
 ## Open questions about the spec
-None. The owner has settled the earlier ones, and their answers are among the rules below.
+None. The owner has settled the earlier ones, and their answers are below or in README.md.
 
 ## Rules that must always hold
 1. No meeting is missed and none is made up: the pairs are exactly those that testing every pair finds, vertical and zero-length segments included.
