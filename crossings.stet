@@ -333,8 +333,18 @@ pub fn find_pairs<Label>(segments: [Segment<Label>]) -> List<Pair<Label>> {
   claim result.sorted((a, b) => a.indexes() < b.indexes())
     and result.all_distinct(pair => pair.indexes())
 
+  list_pairs(segments, with_joints: true)
+}
+
+// Like `find_pairs`, but leaves out the joints. Two segments make a joint if they share exactly one
+// point, and it's an end of both. The joints that are left out cost neither time nor memory.
+pub fn find_pairs_without_joints<Label>(segments: [Segment<Label>]) -> List<Pair<Label>> {
+  list_pairs(segments, with_joints: false)
+}
+
+fn list_pairs<Label>(segments: [Segment<Label>], with_joints: Bool) -> List<Pair<Label>> {
   spans = segments.map(segment => segment.span())
-  found = pairs.meeting_pairs(spans)
+  found = pairs.meeting_pairs(spans, with_joints)
   found.map(((a, b)) => Pair {
     first: member_at(a, segments),
     second: member_at(b, segments),

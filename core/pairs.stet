@@ -9,7 +9,7 @@ import ./sweep { Stop, Sweep, is_strand, strand_at }
 type IndexPair = (Size, Size)
 
 // Returns the indexes of each pair that meets, with the smaller one first, in order.
-pub fn meeting_pairs(spans: [Span]) -> List<IndexPair> {
+pub fn meeting_pairs(spans: [Span], with_joints: Bool) -> List<IndexPair> {
   claim every (a, b) in result { a < b < spans.size and geometry.meet(spans[a], spans[b]) }
   claim every b in 0..spans.size {
     every a in 0..b {
@@ -29,7 +29,11 @@ pub fn meeting_pairs(spans: [Span]) -> List<IndexPair> {
 
     spec passed = line.passed()
     stop = line.next_stop() else break
-    add_new_pairs(edit found, stop, proof_only(spans), proof_only(sweep.Rank { value: passed }))
+    if with_joints {
+      add_new_pairs(edit found, stop, proof_only(spans), proof_only(sweep.Rank { value: passed }))
+    } else {
+      add_new_pairs_without_joints(edit found, stop, proof_only(spans))
+    }
   }
 
   spec unsorted = found
@@ -94,6 +98,34 @@ fn add_new_pairs(
     add_pairs(edit found, a, stop.arriving, spans)
     add_pairs(edit found, a, stop.starting[..at], spans)
   }
+}
+
+// Like `add_new_pairs`, but leaves out the joints. It never visits them, since n strands that end
+// at one point can make about n² joints and nothing to list.
+fn add_new_pairs_without_joints(
+  edit found: List<IndexPair>,
+  stop: Stop,
+  spans: ProofOnly<List<Span>>,
+) {
+  // A strand that passes through the stop has no end there, so it makes no joint there.
+  passing = stop.arriving.filter(it => not stop.position.is_at(it.span.end))
+  for a in stop.arriving {
+    others = if stop.position.is_at(a.span.end) { passing[..] } else { stop.arriving[..] }
+    add_pairs(edit found, a, less_steep_than(a, others), spans)
+  }
+
+  for a in stop.starting { add_pairs(edit found, a, passing, spans) }
+
+  // Two strands with an end here make a joint, unless they set out together and so overlap.
+  setting_out = stop.leaving.filter(it => stop.position.is_at(it.span.start))
+  for at, a in setting_out {
+    add_pairs(edit found, a, setting_out[at + 1..sweep.bundle_end(setting_out, at)], spans)
+  }
+}
+
+// Takes strands in order from the steepest to the least steep.
+fn less_steep_than(a: Strand, strands: [Strand]) -> [Strand] {
+  strands[strands.partition_point(b => a.span.turn_to(b.span) >= 0)..]
 }
 
 fn add_pairs(

@@ -133,6 +133,77 @@ test "each pair is listed once, with how those two meet" {
   ]
 }
 
+type Ends = ((Int, Int), (Int, Int))
+
+fn numbered(ends: [Ends]) -> List<Segment<Int>> {
+  List.filled_by(ends.size, n => Segment.new(n, ends[n].0, ends[n].1))
+}
+
+fn without_joints(ends: [Ends]) -> List<Text> {
+  segments = numbered(ends)
+  crossings.find_pairs_without_joints(segments)
+    .map(pair => "{pair.first.index}, {pair.second.index}: {pair.contact}")
+}
+
+test "a square's corners are joints, and its diagonals cross" {
+  square: List<Ends> = [((0, 0), (4, 0)), ((4, 0), (4, 4)), ((0, 4), (4, 4)), ((0, 0), (0, 4))]
+  expect without_joints(square).is_empty()
+  expect without_joints(square + [((0, 0), (4, 4)), ((4, 0), (0, 4))])
+    == ["4, 5: crossing at (2, 2)"]
+
+  sides = numbered(square)
+  expect crossings.find_pairs(sides).map(pair => "{pair.contact}")
+    == ["touch at (4, 0)", "touch at (0, 0)", "touch at (4, 4)", "touch at (0, 4)"]
+}
+
+test "segments that join in a straight line make a joint" {
+  ends: List<Ends> = [
+    ((0, 0), (10, 0)),
+    ((1, -1), (4, 1)),
+    ((6, 0), (6, 5)),
+    ((8, 0), (15, 0)),
+    ((15, 0), (20, 0)),
+  ]
+  expect without_joints(ends) == [
+    "0, 1: crossing at (5/2, 0)",
+    "0, 2: touch at (6, 0)",
+    "0, 3: overlap from (8, 0) to (10, 0)",
+  ]
+}
+
+test "a joint partway along a third segment leaves its two touches" {
+  expect without_joints([((0, 0), (10, 0)), ((5, 0), (5, 5)), ((5, -5), (5, 0))])
+    == ["0, 1: touch at (5, 0)", "0, 2: touch at (5, 0)"]
+}
+
+test "an overlap is no joint, even with one or both ends in common" {
+  ends: List<Ends> = [((0, 0), (10, 0)), ((0, 0), (4, 0)), ((10, 0), (0, 0)), ((4, 0), (10, 0))]
+  expect without_joints(ends) == [
+    "0, 1: overlap from (0, 0) to (4, 0)",
+    "0, 2: overlap from (0, 0) to (10, 0)",
+    "0, 3: overlap from (4, 0) to (10, 0)",
+    "1, 2: overlap from (0, 0) to (4, 0)",
+    "2, 3: overlap from (4, 0) to (10, 0)",
+  ]
+}
+
+test "a segment of no length makes a joint with any end at its point" {
+  expect without_joints([((0, 0), (10, 0)), ((0, 0), (0, 0)), ((5, 0), (5, 0)), ((5, 0), (5, 0))])
+    == ["0, 2: touch at (5, 0)", "0, 3: touch at (5, 0)"]
+}
+
+test "a touch one step from an end is no joint, even at the limit" {
+  near = far - 1
+  ends: List<Ends> = [
+    ((-far, -far), (far, far)),
+    ((far, far), (far, -far)),
+    ((near, near), (near, -far)),
+  ]
+  expect without_joints(ends) == ["0, 2: touch at (999999999, 999999999)"]
+}
+
+test "no segments make no pairs" { expect without_joints([]).is_empty() }
+
 test "a coordinate beyond the limit is refused" {
   expect Segment.new(1, (-far, far), (far, -far)) succeeds
   expect Segment.new(1, (far + 1, 0), (0, 0)) fails OutOfRange { coordinate: 1_000_000_001 }
@@ -151,4 +222,5 @@ test "a label can be of any type" {
   ]
 
   expect crossings.find(segments).meetings[0].segments.map(it => it.label.amps) == [0.5, 2.0]
+  expect crossings.find_pairs_without_joints(segments).map(it => it.second.label.amps) == [2.0]
 }
