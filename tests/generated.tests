@@ -1,5 +1,5 @@
 // Compares the package with the model, on drawings that are full of special cases.
-import crossings { Segment }
+import crossings { Pair, Segment }
 import random
 
 import ./model
@@ -12,6 +12,7 @@ type Style =
   | wiring     // Only level, vertical and diagonal segments, so that many overlap.
   | one_line   // Segments that all lie on the same line.
   | fan        // Segments that pass through one of a few points that are off the grid.
+  | hub        // Segments that end at one point or pass through it, in just a few directions.
   | stretched  // A small grid, spread over the whole range.
   | corners    // Ends within a few units of the range's corners, so crossings are very close.
   | anywhere
@@ -30,6 +31,11 @@ fn draw_ends(style: Style, edit rng: random.Rng) -> ((Int, Int), (Int, Int)) {
     :fan => {
       (x, y) = (rng.between(-6, 6), rng.between(-6, 6))
       ((x, y), (rng.between(-1, 1) - 2 * x, rng.between(-1, 1) - 2 * y))
+    }
+    :hub => {
+      (dx, dy) = (rng.between(-1, 1), rng.between(-1, 1))
+      (back, on) = (rng.below(2), rng.below(3))
+      ((-dx * back, -dy * back), (dx * on, dy * on))
     }
     else => {
       [x1, y1, x2, y2] = List.filled_by(4, _ => draw_coordinate(style, edit rng)) else panic("four")
@@ -76,8 +82,8 @@ fn stretches_of(segments: [Segment<Int>]) -> List<Text> {
   })
 }
 
-fn pairs_of(segments: [Segment<Int>]) -> List<Text> {
-  crossings.find_pairs(segments).map(pair => {
+fn described(pairs: [Pair<Int>], segments: [Segment<Int>]) -> List<Text> {
+  pairs.map(pair => {
     expect [pair.first, pair.second].all(it => it.label == segments[it.index].label)
     "{pair.first.label} {pair.second.label} {pair.contact}"
   })
@@ -86,7 +92,10 @@ fn pairs_of(segments: [Segment<Int>]) -> List<Text> {
 fn expect_same_as_model(segments: [Segment<Int>]) {
   expect meetings_of(segments) == model.meetings(segments)
   expect stretches_of(segments) == model.stretches(segments)
-  expect pairs_of(segments) == model.pairs(segments)
+  expect described(crossings.find_pairs(segments), segments)
+    == model.pairs(segments, with_joints: true)
+  expect described(crossings.find_pairs_without_joints(segments), segments)
+    == model.pairs(segments, with_joints: false)
 }
 
 test "the sweep finds what testing every pair finds" (seed: u32) {

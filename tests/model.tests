@@ -110,12 +110,13 @@ pub fn stretches(segments: [Segment<Int>]) -> List<Text> {
 }
 
 // Describes each pair that meets by its labels and by what the two share.
-pub fn pairs(segments: [Segment<Int>]) -> List<Text> {
+pub fn pairs(segments: [Segment<Int>], with_joints: Bool) -> List<Text> {
   var lines = List<Text>()
   for i, a in segments {
     for b in segments[i + 1..] {
       how = match shared_by(a, b) {
         :nothing_at_all => continue
+        :spot(spot) if not with_joints and ends_at(a, spot) and ends_at(b, spot) => continue
         :spot(spot) if ends_at(a, spot) or ends_at(b, spot) => "touch at {spot_text(spot)}"
         :spot(spot) => "crossing at {spot_text(spot)}"
         :stretch(first, last) => "overlap from {first} to {last}"
