@@ -36,6 +36,10 @@ fn check_pairs(segments: [Segment<Int>], expected: Int) {
   timed("  as pairs", () => crossings.find_pairs(segments).size == expected)
 }
 
+fn check_without_joints(segments: [Segment<Int>], expected: Int) {
+  timed("  without joints", () => crossings.find_pairs_without_joints(segments).size == expected)
+}
+
 // Returns `count` segments in a random order.
 fn draw(count: Size, ends: fn(Int) -> ((Int, Int), (Int, Int))) -> List<Segment<Int>> {
   var rng = random.new(1)
@@ -60,25 +64,50 @@ fn street(i: Int) -> ((Int, Int), (Int, Int)) {
   ((x, y), if i % 2 == 0 { (x + 1, y) } else { (x, y + 1) })
 }
 
+// A third of them reach (0, 0) from the west, a third leave it to the east, and the rest stay
+// there.
+fn spoke(i: Int) -> ((Int, Int), (Int, Int)) {
+  (
+    (0, 0),
+    if i % 3 == 2 {
+      (0, 0)
+    } else {
+      (if i % 3 == 0 { -far } else { far }, i)
+    },
+  )
+}
+
 fn main() {
   streets = draw(980_000, street)
   check("a street map", streets, Counts { meetings: 490_000, names: 2 * 980_000 - 2 * 700 })
 
   // Four streets meet at an inner junction, three on the west and south edges, and two at (0, 0).
   check_pairs(streets, 699 * 699 * 6 + 2 * 699 * 3 + 1)
+  check_without_joints(streets, 0)
 
   // Their boxes all overlap, and the sweep line cuts all of them at once.
   parallel =
     draw(million, i => ((i * 7919 % million, i * 7919 % million + i), (far / 2, far / 2 + i)))
   check("a million long diagonals that never meet", parallel, Counts {})
   check_pairs(parallel, 0)
+  check_without_joints(parallel, 0)
 
   mesh = draw(2000, mesh_wire)
   check("a million crossings", mesh, Counts { meetings: million, names: 2 * million })
   check_pairs(mesh, million)
+  check_without_joints(mesh, million)
 
   star = draw(million, i => ((-far, i), (far - 1, 1 - i)))
   check("a million segments through one point", star, Counts { meetings: 1, names: million })
+
+  // Every two make a joint, so there's no time to visit the joints.
+  hub = draw(million, spoke)
+  check("a million segments that end at one point", hub, Counts { meetings: 1, names: million })
+  check_without_joints(hub, 0)
+
+  pierced = hub + [Segment.new(million, (0, -1), (0, 1))]
+  check("the same, and one through it", pierced, Counts { meetings: 1, names: million + 1 })
+  check_without_joints(pierced, million)
 
   pile = draw(million, _ => ((-far, -far), (far, far)))
   check("a million copies of one segment", pile, Counts { stretches: 1, names: million })
@@ -87,4 +116,5 @@ fn main() {
   counts = Counts { stretches: million - 1, names: 2 * (million - 1) }
   check("a million vertical segments that overlap in turn", shingles, counts)
   check_pairs(shingles, million - 1)
+  check_without_joints(shingles, million - 1)
 }
