@@ -339,10 +339,106 @@ pub fn find_pairs<Label>(segments: [Segment<Label>]) -> List<Pair<Label>> {
 // Like `find_pairs`, but leaves out the joints. Two segments make a joint if they share exactly one
 // point, and it's an end of both. The joints that are left out cost neither time nor memory.
 pub fn find_pairs_without_joints<Label>(segments: [Segment<Label>]) -> List<Pair<Label>> {
+  claim never panics
+  claim terminates
+
+  // No pair is made up, and each has its own segments' labels and contact.
+  claim every pair in result { pair.is_of(segments) }
+
+  // No joint is listed.
+  claim every pair in result {
+    not make_joint(segments[pair.first.index], segments[pair.second.index])
+  }
+
+  // No other pair is missed.
+  claim every j in 0..segments.size {
+    every i in 0..j {
+      if segments[i].contact(segments[j]) is not none and not make_joint(segments[i], segments[j]) {
+        any pair in result { pair.indexes() == (i, j) }
+      }
+    }
+  }
+
+  // They're in order, so none comes twice.
+  claim result.sorted((a, b) => a.indexes() < b.indexes())
+    and result.all_distinct(pair => pair.indexes())
+
   list_pairs(segments, with_joints: false)
 }
 
+spec fn make_joint<Label>(a: Segment<Label>, b: Segment<Label>) -> Bool {
+  a.contact(b) is some(:touch(point))
+    and (point == a.start or point == a.end)
+    and (point == b.start or point == b.end)
+}
+
+// A joint hides nothing: its two segments share one end and no other point, and any two that do so
+// make a joint.
+pub proof fn joint_is_one_shared_end<Label>(a: Segment<Label>, b: Segment<Label>) {
+  claim make_joint(a, b) == (share_only(a, b, a.start) or share_only(a, b, a.end))
+
+  spec (start, end) = (as_rational(a.start), as_rational(a.end))
+  prove a.holds(start) and a.holds(end) by {
+    unfold a.holds(start)
+    unfold a.holds(end)
+  }
+
+  prove b.holds_point(b.start) and b.holds_point(b.end) by {
+    unfold b.holds(as_rational(b.start))
+    unfold b.holds(as_rational(b.end))
+  }
+
+  if a.contact(b) is some(:overlap(first, last)) {
+    prove geometry.includes(a.contact(b), as_rational(first))
+      and geometry.includes(a.contact(b), as_rational(last))
+  }
+}
+
+spec fn as_rational(point: Point) -> Rational { Rational { x: point.x, y: point.y, scale: 1 } }
+
+// Whether an end of `a` is also an end of `b`, and is all that they share.
+spec fn share_only<Label>(a: Segment<Label>, b: Segment<Label>, end: Point) -> Bool {
+  (end == b.start or end == b.end) and every p: Rational {
+    if a.holds(p) and b.holds(p) { p.is_point(end) }
+  }
+}
+
+spec fn Pair.is_of(self, segments: [Segment<Label>]) -> Bool {
+  @first.is_of(segments)
+    and @second.is_of(segments)
+    and @first.index < @second.index
+    and segments[@first.index].contact(segments[@second.index]) == @contact
+}
+
 fn list_pairs<Label>(segments: [Segment<Label>], with_joints: Bool) -> List<Pair<Label>> {
+  claim every pair in result {
+    pair.is_of(segments)
+      and (with_joints or not make_joint(segments[pair.first.index], segments[pair.second.index]))
+  }
+
+  claim every j in 0..segments.size {
+    every i in 0..j {
+      if segments[i].contact(segments[j]) is not none
+          and (with_joints or not make_joint(segments[i], segments[j])) {
+        any pair in result { pair.indexes() == (i, j) }
+      }
+    }
+  }
+
+  claim every j in 0..result.size {
+    every i in 0..j { result[i].indexes() < result[j].indexes() }
+  }
+
+  prove every a in segments {
+    every b in segments {
+      pairs.is_wanted(a.span(), b.span(), with_joints)
+        == (a.contact(b) is not none and (with_joints or not make_joint(a, b)))
+    }
+  } by {
+    unfold geometry.meet(a.span(), b.span())
+    unfold geometry.make_joint(a.span(), b.span())
+  }
+
   spans = segments.map(segment => segment.span())
   found = pairs.meeting_pairs(spans, with_joints)
   found.map(((a, b)) => Pair {

@@ -317,6 +317,39 @@ pub proof fn contact_starts_here(a: Span, b: Span, at: Position) {
   if a.reaches(at) and b.reaches(at) { contact_start_seen_at(a, b, at) }
 }
 
+// Whether two spans share exactly one point, and it's an end of both.
+pub spec fn make_joint(a: Span, b: Span) -> Bool {
+  opaque
+  contact(a, b) is some(:touch(point))
+    and (point == a.start or point == a.end)
+    and (point == b.start or point == b.end)
+}
+
+// Whether two spans that first meet at a position make a joint.
+pub spec fn look_joined(a: Span, b: Span, at: Position) -> Bool {
+  if a.end_rank() == at.rank() or b.end_rank() == at.rank() {
+    a.has_end_at(at) and b.has_end_at(at)
+  } else {
+    a.has_end_at(at) and b.has_end_at(at) and a.steepness() != b.steepness()
+  }
+}
+
+pub proof fn joint_seen_at(a: Span, b: Span, at: Position) {
+  require a.reaches(at), b.reaches(at), look_newly_met(a, b, at)
+
+  claim make_joint(a, b) == look_joined(a, b, at)
+
+  unfold make_joint(a, b)
+  reaches_is_holds(a, at)
+  reaches_is_holds(b, at)
+  contact_seen_at(a, b, at)
+  reaches_its_ends(a, at)
+  reaches_its_ends(b, at)
+  if a.has_length() and b.has_length() { steeper_is_a_left_turn(a, b) }
+  contact_is_what_is_shared(a, b, at.value())
+  if contact(a, b) is some(:touch(point)) { prove at.is_at(point) }
+}
+
 // A line, as two whole numbers. Spans of some length have the same one only if they're collinear.
 pub spec data Line { steepness: Int, intercept: Int }
 
