@@ -378,15 +378,7 @@ pub proof fn joint_is_one_shared_end<Label>(a: Segment<Label>, b: Segment<Label>
   claim make_joint(a, b) == (share_only(a, b, a.start) or share_only(a, b, a.end))
 
   spec (start, end) = (as_rational(a.start), as_rational(a.end))
-  prove a.holds(start) and a.holds(end) by {
-    unfold a.holds(start)
-    unfold a.holds(end)
-  }
-
-  prove b.holds_point(b.start) and b.holds_point(b.end) by {
-    unfold b.holds(as_rational(b.start))
-    unfold b.holds(as_rational(b.end))
-  }
+  prove a.holds(start) and a.holds(end)
 
   if a.contact(b) is some(:overlap(first, last)) {
     prove geometry.includes(a.contact(b), as_rational(first))
@@ -434,9 +426,6 @@ fn list_pairs<Label>(segments: [Segment<Label>], with_joints: Bool) -> List<Pair
       pairs.is_wanted(a.span(), b.span(), with_joints)
         == (a.contact(b) is not none and (with_joints or not make_joint(a, b)))
     }
-  } by {
-    unfold geometry.meet(a.span(), b.span())
-    unfold geometry.make_joint(a.span(), b.span())
   }
 
   spans = segments.map(segment => segment.span())

@@ -339,9 +339,7 @@ pub proof fn joint_seen_at(a: Span, b: Span, at: Position) {
 
   claim make_joint(a, b) == look_joined(a, b, at)
 
-  unfold make_joint(a, b)
   reaches_is_holds(a, at)
-  reaches_is_holds(b, at)
   contact_seen_at(a, b, at)
   reaches_its_ends(a, at)
   reaches_its_ends(b, at)

@@ -176,7 +176,6 @@ fn add_starting_pairs(
   for at, a in stop.starting {
     invariant adds_pairs(found, old found, spans, (x, y) => starts_on(x, y, stop, at))
 
-    proof counts_one_more(stop.starting, at)
     add_pairs(edit found, a, passing, spans)
   }
 }
@@ -206,7 +205,6 @@ fn add_bundled_pairs(edit found: List<IndexPair>, strands: [Strand], spans: Proo
     }
 
     last = sweep.bundle_end(strands, at)
-    proof counts_one_more(strands, at)
     proof rest_of_bundle(strands, at, last)
     add_pairs(edit found, a, strands[at + 1..last], spans)
   }
