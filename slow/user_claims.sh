@@ -57,6 +57,29 @@ stet release
 test "$(out/main)" = "(1, 1)"
 
 cat > src/main.stet <<'END'
+import local/crossings { Segment }
+
+fn has_only_joints(wires: [Segment<Text>]) -> Bool {
+  claim never panics
+  claim terminates
+  claim if result {
+    every j in 0..wires.size {
+      every i in 0..j { wires[i].contact(wires[j]) is not some(:crossing(_) | :overlap(_, _)) }
+    }
+  }
+
+  crossings.find_pairs_without_joints(wires).is_empty()
+}
+
+fn main() {
+  wires = [Segment<Text>.new("a", (0, 0), (3, 1)), Segment<Text>.new("b", (3, 1), (3, 0))]
+  Console.print("{has_only_joints(wires)}")
+}
+END
+stet release
+test "$(out/main)" = "true"
+
+cat > src/main.stet <<'END'
 import local/crossings { Path }
 
 fn pass_counts(wires: [Path<Text>]) -> List<Int> {
