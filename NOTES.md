@@ -15,6 +15,8 @@ None. The owner has settled the earlier ones, and their answers are below or in 
 9. The time for paths grows with the points given and what's reported, even when many paths share one point or one stretch.
 10. Open paths of two points get the same meetings and stretches as those segments.
 11. The pairs without joints have no joint: two segments that share exactly one point, which is an end of both. Every other pair that meets is listed once, just as the full list of pairs has it, and in its order.
+12. A package that's built on this one can be added to a program without an error, and that program can be released, whichever calls it uses and whatever its labels are.
+13. A program that says `must not panic` can use every call, and no failure is hidden behind a default or a skipped step to allow that.
 
 ## Other rules
 - A coordinate is from -1,000,000,000 to 1,000,000,000, a round bound at which every product still fits in 128 bits. That holds longitudes in millionths of a degree, but not in ten-millionths.
