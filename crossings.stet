@@ -1,7 +1,7 @@
 // Finds every place where labeled line segments or paths meet, with exact coordinates.
 
 // This file claims `never panics` and doesn't say `must not panic`. The guards in its generic code
-// rest on the whole proof, so that line would make a user's release fail on them.
+// rest on the whole proof, so that line would have every user's build prove it all again.
 
 pub module
 

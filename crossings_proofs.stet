@@ -7,9 +7,9 @@ proof fn span_holds_the_same<Label>(segment: Segment<Label>, p: Rational) {
 }
 
 spec fn are_spans_of<Label>(spans: [Span], segments: [Segment<Label>]) -> Bool {
-  spans.size == segments.size
-    and spans.size <= 1 << 56
-    and every i in 0..spans.size { spans[i] == segments[i].span() }
+  spans.size == segments.size and spans.size <= 1 << 56 and every i in 0..spans.size {
+    spans[i] == geometry.spanning(segments[i].start, segments[i].end)
+  }
 }
 
 // What's true of a segment at an exact point is true of its span at the sweep's position.

@@ -49,7 +49,9 @@ pub spec fn are_linked(legs: [Leg]) -> Bool {
   }
 }
 
-pub spec fn spans_of(legs: [Leg]) -> [Span] { legs.map(leg => leg.span()) }
+pub spec fn spans_of(legs: [Leg]) -> [Span] {
+  legs.map(leg => geometry.spanning(leg.start.point, leg.end.point))
+}
 
 pub fn Legs.new() -> Legs { Legs {} }
 

@@ -262,7 +262,7 @@ spec fn times_paired(pair: IndexPair, spans: [Span], a: Strand, others: [Strand]
 }
 
 spec fn have_met(a: Strand, b: Strand, passed: Int) -> Bool {
-  geometry.meet(a.span, b.span) and geometry.contact_start(a.span, b.span).rank() <= passed
+  geometry.first_meet_between(a.span, b.span, -1, passed + 1)
 }
 
 // Whether both arrive, and the first is steeper and is among those that are done.
@@ -303,11 +303,11 @@ spec fn adds_pairs(
 }
 
 spec fn have_met_unjoined(a: Strand, b: Strand, passed: Int) -> Bool {
-  have_met(a, b, passed) and not geometry.make_joint(a.span, b.span)
+  have_met(a, b, passed) and not geometry.meet_as_joint(a.span, b.span)
 }
 
 spec fn passes_through(a: Strand, stop: Stop) -> Bool {
-  stop.arriving.count_of(a) > 0 and not stop.position.is_at(a.span.end)
+  stop.arriving.count_of(a) > 0 and not stop.position.value().is_point(a.span.end)
 }
 
 spec fn are_passing(strands: [Strand], stop: Stop) -> Bool {

@@ -64,9 +64,7 @@ pub spec fn is_quiet(spans: [Span], from: Int, to: Int) -> Bool {
     not (from < span.start_rank() < to or from < span.end_rank() < to)
   })
     and every a in spans {
-      every b in spans {
-        not (geometry.meet(a, b) and from < geometry.contact_start(a, b).rank() < to)
-      }
+      every b in spans { not geometry.first_meet_between(a, b, from, to) }
     }
 }
 

@@ -24,7 +24,23 @@ spec fn are_watched(line: [Strand], queued: [Int], passed: Int) -> Bool {
 }
 
 spec fn is_watched(lower: Span, upper: Span, queued: [Int], passed: Int) -> Bool {
-  were_in_order(lower, upper, passed) and is_queued(queued, swap_rank(lower, upper))
+  were_in_order(lower, upper, passed) and has_swap(queued, lower, upper)
+}
+
+// Whether the queue has the point where two neighbors swap, if they ever do.
+spec fn has_swap(queued: [Int], lower: Span, upper: Span) -> Bool {
+  opaque
+
+  claim result == is_queued(queued, swap_rank(lower, upper))
+
+  proof unfold swap_rank(lower, upper)
+  proof if swap_rank(lower, upper) != final_rank() {
+    prove geometry.swap_at(lower, upper, geometry.crossing_of(lower, upper))
+  }
+
+  every at: Position {
+    if geometry.swap_at(lower, upper, at) { queued.has(at.rank()) }
+  }
 }
 
 spec fn were_in_order(lower: Span, upper: Span, passed: Int) -> Bool {
