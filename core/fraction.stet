@@ -18,7 +18,9 @@ internal fn mixed(whole: Int, rest: Int, denominator: Int) -> Fraction {
 
   divisor = rest.gcd(denominator)
   proof dividing_leaves_no_factor(rest, denominator)
-  Fraction { whole, rest: rest / divisor, denominator: denominator / divisor }
+
+  // This is `denominator / divisor`, in a form that keeps the `where` without the help of a claim.
+  Fraction { whole, rest: rest / divisor, denominator: (denominator - 1) / divisor + 1 }
 }
 
 pub fn Fraction.numerator(self) -> i128 { i128(@whole) * @denominator + @rest }

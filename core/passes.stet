@@ -132,7 +132,8 @@ fn makes_pass(leg: Leg, here: Position) -> Bool {
 
 // Returns none for a dot.
 fn directions_at(leg: Leg, here: Position, all_legs: [Leg]) -> Directions? {
-  proved require if leg.next is some(next) { next < all_legs.size }
+  require if leg.next is some(next) { next < all_legs.size }
+
   claim result == ways_of(leg, here, all_legs)
 
   (start, end) = (leg.start.point, leg.end.point)
