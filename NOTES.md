@@ -19,7 +19,7 @@ None. The owner has settled the earlier ones, and their answers are below or in 
 13. A program that says `must not panic` can use every call, and no failure is hidden behind a default or a skipped step to allow that.
 
 ## Other rules
-- A coordinate is from -1,000,000,000 to 1,000,000,000, a round bound at which every product still fits in 128 bits. That holds longitudes in millionths of a degree, but not in ten-millionths.
+- A coordinate is from -1,000,000,000 to 1,000,000,000, a round bound at which every product still fits in 128 bits.
 - A stretch names everything that shares it, and not just what joins or leaves, though that can make about n² names.
 - Equal labels and repeated segments or paths are allowed. They're told apart by their index, so two copies of one overlap.
 - Two segments of no length at one point make a joint, so the pairs without joints don't show a point that's drawn twice.

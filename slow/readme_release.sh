@@ -16,7 +16,7 @@ block() {
 stet new "$folder/app" tool empty
 cd "$folder/app"
 stet add "$package" local/crossings
-for number in 1 2; do
+for number in 1 2 3; do
   block stet $number > src/main.stet
   stet release
   out/main > printed.txt

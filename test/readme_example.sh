@@ -13,7 +13,7 @@ block() {
     is_inside' README.md
 }
 
-for number in 1 2; do
+for number in 1 2 3; do
   block stet $number | sed 's|^import local/|import |' > "$folder/main.stet"
   stet run "$folder/main.stet" > "$folder/printed.txt"
   block text $number | diff - "$folder/printed.txt"

@@ -212,6 +212,28 @@ test "a coordinate beyond the limit is refused" {
     == "the coordinate 2147483648 isn't between -1000000000 and 1000000000"
 }
 
+test "a street map beyond the limit is accepted once an origin is subtracted" {
+  ends = [
+    (-1_224_194_000, 377_749_000),
+    (-1_224_193_000, 377_750_000),
+    (-1_224_194_000, 377_750_000),
+    (-1_224_193_000, 377_749_001),
+  ]
+
+  expect Segment.new(1, ends[0], ends[1]) fails OutOfRange { coordinate: -1_224_194_000 }
+
+  moved = ends.map(((x, y)) => (x + 1_220_000_000, y - 370_000_000))
+  expect meetings_of([("a", moved[0], moved[1]), ("b", moved[2], moved[3])])
+    == ["crossing (-8382806000/1999, 15491251000/1999) a b"]
+}
+
+test "a map that's up to 2,000,000,000 wide and high fits around its middle" {
+  low = each(-1_800_000_000, -3, 1 << 40)
+  high = low + each(1_999_999_999, 2_000_000_000)
+  origin = low + (high - low) / 2
+  expect Segment.new(1, (low - origin, low - origin), (high - origin, high - origin)) succeeds
+}
+
 // This can't be copied, compared or printed.
 unique type Cable { amps: F64 }
 

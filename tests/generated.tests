@@ -174,3 +174,33 @@ test "shuffling the segments and swapping their ends changes nothing" (seed: u32
     expect summary_of(shuffled) == summary_of(segments)
   }
 }
+
+test "subtracting an origin moves the results by just that much" (seed: u32) {
+  var rng = random.new(seed)
+  for style in [Style.crowded, Style.roomy, Style.wiring, Style.one_line, Style.fan, Style.hub] {
+    segments = draw(style, edit rng)
+    (x, y) = (rng.between(99 - far, far - 99), rng.between(99 - far, far - 99))
+    moved = segments.map(
+      it => Segment.new(it.label, (it.start.x - x, it.start.y - y), (it.end.x - x, it.end.y - y))
+    )
+
+    expect report_from(moved, x, y) == report_from(segments, 0, 0)
+  }
+}
+
+// All that `find` reports, with an origin added back as README.md says.
+fn report_from(segments: [Segment<Int>], x: Int, y: Int) -> List<Text> {
+  report = crossings.find(segments)
+  meetings = report.meetings.map(meeting => {
+    point = [(meeting.point.x, x), (meeting.point.y, y)].map(
+      ((value, offset)) => (value.numerator() + i128(offset) * value.denominator, value.denominator)
+    )
+
+    "{meeting.kind} {point} {meeting.segments.map(it => (it.index, it.ends_here))}"
+  })
+
+  meetings + report.stretches.map(stretch => {
+    ends = [stretch.start, stretch.end].map(it => (it.x + x, it.y + y))
+    "{ends} {stretch.segments.map(it => it.index)}"
+  })
+}
