@@ -101,10 +101,6 @@ fn add_new_pairs(
     )
 
     prove starting.count_of(a) > 0
-    prove every it: Strand {
-      starting[..at + 1].count_of(it) == starting[..at].count_of(it) + Int(it == a)
-        and starting[..at + 1].count_of(it) <= starting.count_of(it)
-    }
 
     add_pairs(edit found, a, stop.arriving, spans)
     add_pairs(edit found, a, stop.starting[..at], spans)

@@ -217,7 +217,7 @@ proof fn line_reaches_stop(sweep: Sweep, at: Position, queued: [Int]) {
   claim is_at_stop(sweep.active.items(), sweep.spans, queued, at)
 
   spec line = sweep.active.items()
-  no_end_is_skipped(sweep, at.rank())
+  no_end_is_skipped(sweep, at.rank())  // So the line still has the same strands.
   prove is_in_order_at(line, at) by {
     prove every j in 0..line.size {
       every i in 0..j {
@@ -239,8 +239,6 @@ proof fn still_watched(line: [Strand], queued: [Int], passed: Int, now_queued: [
   require every rank in queued { now_queued.has(rank) }
 
   claim are_watched(line, now_queued, now)
-
-  unfold are_watched(line, queued, passed)
 }
 
 proof fn starters_are_taken(
@@ -486,14 +484,6 @@ proof fn leaving_are_watched(stop: Stop, spans: [Span], queued: [Int]) {
   require stop.has_leaving(spans)
 
   claim are_watched(stop.leaving, queued, stop.rank())
-
-  spec fan = stop.leaving
-  prove every i in 1..fan.size {
-    is_watched(fan[i - 1].span, fan[i].span, queued, stop.rank())
-  } by {
-    prove fan.count_of(fan[i - 1]) > 0 and fan.count_of(fan[i]) > 0
-    geometry.steeper_is_a_left_turn(fan[i].span, fan[i - 1].span)
-  }
 }
 
 pub proof fn once_each_is_distinct<T: Exact>(items: [T]) {
