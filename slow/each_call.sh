@@ -28,10 +28,13 @@ cd "$folder"
 stet new inner package empty
 (cd inner && stet add "$package" local/crossings)
 
-# Takes a type of label, a value of it, and lines of the table. Each has to count 1.
+# Takes a type of label, a value of it, lines of the table, and any `must` line for the inner
+# package. Each call has to count 1.
 try_calls() {
   cat > "$folder/inner/inner.stet" <<END
 pub module
+
+$4
 
 import local/crossings { EmptyPath, OutOfRange, Path, Segment }
 
@@ -76,7 +79,10 @@ END
   test "$(out/main)" = "$(echo "$3" | sed 's/.*/1/')"
 }
 
-while read -r line; do try_calls Int 7 "$line" < /dev/null; done < "$folder/calls"
+while read -r line; do
+  try_calls Int 7 "$line" < /dev/null
+  try_calls Text '"a"' "$line" "must not panic" < /dev/null
+done < "$folder/calls"
 
 all=$(cat "$folder/calls")
 try_calls Text '"a"' "$all"

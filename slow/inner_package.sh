@@ -13,7 +13,7 @@ add() {
   rm added.txt
 }
 
-# Makes an inner package whose `answer` has this body.
+# Makes an inner package, given the failures and the body of its `answer`, and any `must` line.
 make_inner() {
   cd "$folder"
   rm -rf inner
@@ -21,6 +21,8 @@ make_inner() {
   cd inner
   cat > inner.stet <<END
 pub module
+
+$3
 
 import local/crossings
 
@@ -79,3 +81,10 @@ make_inner crossings.OutOfRange '  a = crossings.Segment.new(1, (0, 0), (3, 1))
   b = crossings.Segment.new(2, (0, 1), (3, 0))
   if a.contact(b) is some(contact) { "{contact}" } else { "apart" }'
 expect_answer "crossing at (3/2, 1/2)"
+
+# The inner package can make promises of its own that rest on this one's.
+make_inner crossings.OutOfRange "  claim never panics
+$(streets Text '"a"' '"b"' '"c"' '"d"' '"e"')"'
+  "{crossings.find(streets).meetings.size} and {crossings.find_pairs(streets).size}"' \
+  "must not panic"
+expect_answer "3 and 4"
