@@ -1,7 +1,7 @@
 // Finds every place where labeled line segments or paths meet, with exact coordinates.
 
-// This file claims `never panics` and doesn't say `must not panic`. The guards in its generic code
-// rest on the whole proof, so that line would have every user's build prove it all again.
+// This file claims `never panics` and doesn't say `must not panic`. Its two guards rest on their
+// callers, so that line would stop a package that doesn't reach them from being added.
 
 pub module
 
@@ -433,7 +433,7 @@ fn list_pairs<Label>(segments: [Segment<Label>], with_joints: Bool) -> List<Pair
   found.map(((a, b)) => Pair {
     first: member_at(a, segments),
     second: member_at(b, segments),
-    contact: segments[a].contact(segments[b]) else never,
+    contact: contact_of(segments[a].span(), segments[b].span()),
   })
 }
 
@@ -443,10 +443,24 @@ spec fn Member.is_of(self, segments: [Segment<Label>]) -> Bool {
   @index < segments.size and identical(@label, segments[@index].label)
 }
 
+// This and `in_range` keep guards out of the generic code. A package that says `must not panic`
+// could only prove one there if it also called that code with Int labels.
+fn contact_of(a: Span, b: Span) -> Contact {
+  proved require geometry.first_meet_between(a, b, -1, points.final_rank())
+
+  geometry.contact(a, b) else never
+}
+
+fn in_range(index: Size, count: Size) -> Size {
+  proved require index < count
+
+  if index < count { index } else { never }
+}
+
 fn member_at<Label>(index: Size, segments: [Segment<Label>]) -> Member<Label> {
   proved require index < segments.size
 
-  Member { index, label: segments[index].label }
+  Member { index, label: segments[in_range(index, segments.size)].label }
 }
 
 fn meeting_at<Label>(
@@ -472,7 +486,7 @@ fn meeting_at<Label>(
   proof names_are_right(strands, unsorted, stop.position, segments, spans)
   participants = strands.map(strand => Participant {
     index: strand.index,
-    label: segments[strand.index].label,
+    label: member_at(strand.index, segments).label,
     ends_here: strand.span.has_end_at(stop.position),
   })
 

@@ -50,6 +50,8 @@ spec fn Path.lists(self, pairs: [(Int, Int)]) -> Bool {
 }
 
 fn checked_points(pairs: [(Int, Int)]) -> List<Point> {
+  claim if succeeds { result.size > 0 }
+
   if pairs.is_empty() { fail EmptyPath {} }
   pairs.map(pair => checked_point(pair))
 }
@@ -126,6 +128,12 @@ pub fn find_paths<Label>(paths: [Path<Label>]) -> PathReport<Label> {
   }
 }
 
+fn path_member_at<Label>(index: Size, paths: [Path<Label>]) -> Member<Label> {
+  proved require index < paths.size
+
+  Member { index, label: paths[in_range(index, paths.size)].label }
+}
+
 fn path_meeting_of<Label>(junction: Junction, paths: [Path<Label>]) -> PathMeeting<Label> {
   from paths
 
@@ -133,7 +141,7 @@ fn path_meeting_of<Label>(junction: Junction, paths: [Path<Label>]) -> PathMeeti
 
   named = junction.visits.map(it => Pass {
     index: it.path,
-    label: paths[it.path].label,
+    label: path_member_at(it.path, paths).label,
     position: it.position,
     ends_here: it.ends_here,
   })
@@ -146,6 +154,6 @@ fn path_stretch_of<Label>(chain: Chain, paths: [Path<Label>]) -> PathStretch<Lab
 
   proved require every index in chain.paths { index < paths.size }
 
-  members = chain.paths.map(index => Member { index, label: paths[index].label })
+  members = chain.paths.map(index => path_member_at(index, paths))
   PathStretch { points: chain.points, is_ring: chain.is_ring, paths: members }
 }
