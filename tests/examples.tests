@@ -1,7 +1,7 @@
 // Cases that were worked out by hand, through the interface that a user sees.
 import crossings { OutOfRange, Segment }
 
-const far = crossings.max_coordinate
+import ./drawing { Ends, far, numbered }
 
 type Row = (Str, (Int, Int), (Int, Int))
 
@@ -131,12 +131,6 @@ test "each pair is listed once, with how those two meet" {
     "post, dot: touch at (2, 0)",
     "b, dot: touch at (2, 0)",
   ]
-}
-
-type Ends = ((Int, Int), (Int, Int))
-
-fn numbered(ends: [Ends]) -> List<Segment<Int>> {
-  List.filled_by(ends.size, n => Segment.new(n, ends[n].0, ends[n].1))
 }
 
 fn without_joints(ends: [Ends]) -> List<Text> {

@@ -2,9 +2,8 @@
 import crossings { Pair, Segment }
 import random
 
+import ./drawing { Ends, draw_two_points, far, numbered }
 import ./model
-
-const far = crossings.max_coordinate
 
 type Style =
   | crowded    // A grid so small that most segments share points, or have no length.
@@ -17,8 +16,10 @@ type Style =
   | corners    // Ends within a few units of the range's corners, so crossings are very close.
   | anywhere
 
-fn draw_ends(style: Style, edit rng: random.Rng) -> ((Int, Int), (Int, Int)) {
+fn draw_ends(style: Style, edit rng: random.Rng) -> Ends {
   match style {
+    :crowded => draw_two_points(:around(2), edit rng)
+    :roomy => draw_two_points(:around(20), edit rng)
     :wiring => {
       (x, y) = (rng.between(-3, 3), rng.between(-3, 3))
       (dx, dy, length) = (rng.between(-1, 1), rng.between(-1, 1), rng.below(7))
@@ -37,29 +38,14 @@ fn draw_ends(style: Style, edit rng: random.Rng) -> ((Int, Int), (Int, Int)) {
       (back, on) = (rng.below(2), rng.below(3))
       ((-dx * back, -dy * back), (dx * on, dy * on))
     }
-    else => {
-      [x1, y1, x2, y2] = List.filled_by(4, _ => draw_coordinate(style, edit rng)) else panic("four")
-      ((x1, y1), (x2, y2))
-    }
+    :stretched => draw_two_points(:stretched, edit rng)
+    :corners => draw_two_points(:corners, edit rng)
+    :anywhere => draw_two_points(:around(far), edit rng)
   }
 }
 
-fn draw_coordinate(style: Style, edit rng: random.Rng) -> Int {
-  match style {
-    :crowded => rng.between(-2, 2)
-    :stretched => rng.between(-2, 2) * (far / 2)
-    :corners => (far - rng.below(3)) * (2 * rng.below(2) - 1)
-    :anywhere => rng.between(-far, far)
-    else => rng.between(-20, 20)
-  }
-}
-
-// Each segment's label is its index.
 fn draw_many(count: Size, style: Style, edit rng: random.Rng) -> List<Segment<Int>> {
-  List.filled_by(count, label => {
-    (start, end) = draw_ends(style, edit rng)
-    Segment.new(label, start, end)
-  })
+  numbered(List.filled_by(count, _ => draw_ends(style, edit rng)))
 }
 
 fn draw(style: Style, edit rng: random.Rng) -> List<Segment<Int>> {
@@ -104,17 +90,14 @@ test "the sweep finds what testing every pair finds" (seed: u32) {
 }
 
 test "it does so for any three segments on a grid of nine points" {
-  var all = List<((Int, Int), (Int, Int))>()
+  var all = List<Ends>()
   for a in 0..9 {
     for b in a..9 { all.push(((a / 3, a % 3), (b / 3, b % 3))) }
   }
 
   for i in 0..all.size {
     for j in i..all.size {
-      for k in j..all.size {
-        chosen = [all[i], all[j], all[k]]
-        expect_same_as_model(List.filled_by(3, n => Segment.new(n, chosen[n].0, chosen[n].1)))
-      }
+      for k in j..all.size { expect_same_as_model(numbered([all[i], all[j], all[k]])) }
     }
   }
 }
@@ -127,7 +110,7 @@ test "it does so when the sweep line cuts several blocks' worth of segments" {
     List.filled_by(300, row => ((rng.below(9), row), (rng.between(20, 29), row + rng.below(4))))
   for i in 0..150 { ends.push(((40, i), (41, 149 - i))) }
   for x in [5, 15, 40] { ends.push(((x, -1), (x, 400))) }
-  expect_same_as_model(List.filled_by(ends.size, n => Segment.new(n, ends[n].0, ends[n].1)))
+  expect_same_as_model(numbered(ends))
 }
 
 // The most segments that the sweep line cuts at once.

@@ -1,7 +1,7 @@
 // Cases for paths that were worked out by hand, through the interface that a user sees.
 import crossings { EmptyPath, OutOfRange, Path }
 
-const far = crossings.max_coordinate
+import ./drawing { far }
 
 fn open(label: Str, pairs: [(Int, Int)]) -> Path<Text> { Path<Text>.open(label, pairs) }
 fn closed(label: Str, pairs: [(Int, Int)]) -> Path<Text> { Path<Text>.closed(label, pairs) }

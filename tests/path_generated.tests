@@ -2,38 +2,24 @@
 import crossings { Path, Segment }
 import random
 
+import ./drawing { Spread, draw_point, draw_two_points }
 import ./path_model
-
-const far = crossings.max_coordinate
 
 type Pairs = List<(Int, Int)>
 
-type Style =
-  | crowded    // A grid so small that most points are shared or repeated.
-  | roomy      // A grid on which most crossings are at fractions.
-  | streets    // Short level and vertical steps, so that paths often join, part and turn back.
-  | one_line   // Paths that go to and fro on the same line.
-  | tracing    // Paths that follow one loop for some way, or for more than a lap.
-  | hub        // Paths that keep coming back to one point.
-  | stretched  // A small grid, spread over the whole range.
-  | corners    // Points within a few units of the range's corners, so directions are very close.
-
-fn draw_coordinate(style: Style, edit rng: random.Rng) -> Int {
-  match style {
-    :roomy => rng.between(-20, 20)
-    :stretched => rng.between(-2, 2) * (far / 2)
-    :corners => (far - rng.below(3)) * (2 * rng.below(2) - 1)
-    :crowded => rng.between(-1, 1)
-    else => rng.between(-2, 2)
-  }
-}
-
-fn draw_point(style: Style, edit rng: random.Rng) -> (Int, Int) {
-  (draw_coordinate(style, edit rng), draw_coordinate(style, edit rng))
+table Style | spread: Spread {
+  crowded   | :around(1)   // A grid so small that most points are shared or repeated.
+  roomy     | :around(20)  // A grid on which most crossings are at fractions.
+  streets   | :around(2)   // Short level and vertical steps, which often join, part and turn back.
+  one_line  | :around(2)   // Paths that go to and fro on the same line.
+  tracing   | :around(2)   // Paths that follow one loop for some way, or for more than a lap.
+  hub       | :around(2)   // Paths that keep coming back to one point.
+  stretched | :stretched   // A small grid, spread over the whole range.
+  corners   | :corners     // Points near the range's corners, so directions are very close.
 }
 
 fn draw_pairs(style: Style, track: Pairs, edit rng: random.Rng) -> Pairs {
-  var pairs: Pairs = [], last = draw_point(style, edit rng)
+  var pairs: Pairs = [], last = draw_point(style.spread, edit rng)
   first = rng.below(track.size)
   count = if style == :tracing and rng.chance(0.5) { track.size } else { rng.between(1, 8) }
   for i in 0..count {
@@ -43,7 +29,7 @@ fn draw_pairs(style: Style, track: Pairs, edit rng: random.Rng) -> Pairs {
       :one_line => (2 * step, -3 * step)
       :tracing => track[(first + i) % track.size]
       :hub if i % 2 == 1 => (0, 0)
-      else => draw_point(style, edit rng)
+      else => draw_point(style.spread, edit rng)
     }
 
     pairs.push(last)
@@ -59,7 +45,7 @@ fn path_of(label: Int, pairs: [(Int, Int)], is_closed: Bool) -> Path<Int> {
 
 // Each path's label is its index plus 100.
 fn draw_many(count: Size, style: Style, edit rng: random.Rng) -> List<Path<Int>> {
-  track = List.filled_by(rng.between(3, 6), _ => draw_point(style, edit rng))
+  track = List.filled_by(rng.between(3, 6), _ => draw_point(style.spread, edit rng))
   List.filled_by(count, i => path_of(100 + i, draw_pairs(style, track, edit rng), rng.chance(0.5)))
 }
 
@@ -155,10 +141,7 @@ test "where and how paths meet depends only on their course" (seed: u32) {
 test "open paths of two points get what those segments get" (seed: u32) {
   var rng = random.new(seed)
   for style in Style.all {
-    ends = List.filled_by(rng.below(20), _ => {
-      (draw_point(style, edit rng), draw_point(style, edit rng))
-    })
-
+    ends = List.filled_by(rng.below(20), _ => draw_two_points(style.spread, edit rng))
     segments = ends.map(((start, end)) => Segment.new(0, start, end))
     paths = ends.map(((start, end)) => Path.open(0, [start, end]))
     (expected, found) = (crossings.find(segments), crossings.find_paths(paths))
