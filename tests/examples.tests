@@ -133,6 +133,13 @@ test "each pair is listed once, with how those two meet" {
   ]
 }
 
+fn ends_of(rows: [Row]) -> List<Ends> { rows.map(((_, start, end)) => (start, end)) }
+
+fn pair_count(rows: [Row]) -> Int {
+  segments = segments_of(rows)
+  crossings.find_pairs(segments).size
+}
+
 fn without_joints(ends: [Ends]) -> List<Text> {
   segments = numbered(ends)
   crossings.find_pairs_without_joints(segments)
@@ -196,6 +203,51 @@ test "a touch one step from an end is no joint, even at the limit" {
   expect without_joints(ends) == ["0, 2: touch at (999999999, 999999999)"]
 }
 
+test "six segments from one point overlap in twos, and otherwise make joints" {
+  rows: List<Row> = [
+    ("0", (0, 0), (4, 4)),
+    ("1", (4, 4), (0, 0)),
+    ("2", (0, 0), (4, 0)),
+    ("3", (0, 0), (6, 0)),
+    ("4", (0, 4), (0, 0)),
+    ("5", (0, 0), (0, 4)),
+  ]
+
+  expect meetings_of(rows) == ["touch (0, 0) [0] [1] [2] [3] [4] [5]"]
+  expect stretches_of(rows) == ["(0, 0) (0, 4) 4 5", "(0, 0) (4, 0) 2 3", "(0, 0) (4, 4) 0 1"]
+  expect pair_count(rows) == 15
+  expect without_joints(ends_of(rows)) == [
+    "0, 1: overlap from (0, 0) to (4, 4)",
+    "2, 3: overlap from (0, 0) to (4, 0)",
+    "4, 5: overlap from (0, 0) to (0, 4)",
+  ]
+}
+
+test "at a crossing, only the segments that end there make joints" {
+  rows: List<Row> = [
+    ("0", (-4, 0), (4, 0)),
+    ("1", (-2, 0), (0, 0)),
+    ("2", (0, 0), (3, 0)),
+    ("3", (0, -3), (0, 3)),
+    ("4", (-2, -2), (0, 0)),
+    ("5", (0, 0), (0, 0)),
+  ]
+
+  expect meetings_of(rows) == ["crossing (0, 0) 0 [1] [2] 3 [4] [5]"]
+  expect pair_count(rows) == 15
+  expect without_joints(ends_of(rows)) == [
+    "0, 1: overlap from (-2, 0) to (0, 0)",
+    "0, 2: overlap from (0, 0) to (3, 0)",
+    "0, 3: crossing at (0, 0)",
+    "0, 4: touch at (0, 0)",
+    "0, 5: touch at (0, 0)",
+    "1, 3: touch at (0, 0)",
+    "2, 3: touch at (0, 0)",
+    "3, 4: touch at (0, 0)",
+    "3, 5: touch at (0, 0)",
+  ]
+}
+
 test "no segments make no pairs" { expect without_joints([]).is_empty() }
 
 test "a coordinate beyond the limit is refused" {
@@ -204,6 +256,11 @@ test "a coordinate beyond the limit is refused" {
   expect Segment.new(1, (0, 0), (0, -far - 1)) fails OutOfRange { coordinate: -1_000_000_001 }
   expect "{OutOfRange { coordinate: 1 << 31 }}"
     == "the coordinate 2147483648 isn't between -1000000000 and 1000000000"
+}
+
+test "the most extreme coordinates are refused too, and the first is named" {
+  (low, high) = (Int.min_value(), Int.max_value())
+  expect Segment.new(1, (0, high), (low, 0)) fails OutOfRange { coordinate: high }
 }
 
 test "a street map beyond the limit is accepted once an origin is subtracted" {

@@ -42,6 +42,23 @@ test "a path with a coordinate beyond the limit is refused" {
   expect Path.closed(1, [(0, -far - 1)]) fails OutOfRange { coordinate: -1_000_000_001 }
 }
 
+test "a path with the most extreme coordinates is refused too, and the first is named" {
+  (low, high) = (Int.min_value(), Int.max_value())
+  expect Path.open(1, [(0, 0), (5, low), (high, 0)]) fails OutOfRange { coordinate: low }
+}
+
+test "paths beyond the limit are accepted once an origin is subtracted" {
+  a = [(-1_224_194_000, 377_749_000), (-1_224_193_000, 377_749_000), (-1_224_193_000, 377_750_000)]
+  b = [(-1_224_193_500, 377_748_000), (-1_224_193_499, 377_749_002)]
+  expect open("A", a) fails OutOfRange { coordinate: -1_224_194_000 }
+  expect report_of([open("A", from_origin(a)), open("B", from_origin(b))])
+    == ["crossing (-2100943000/501, 7749000) A0 B0"]
+}
+
+fn from_origin(pairs: [(Int, Int)]) -> List<(Int, Int)> {
+  pairs.map(((x, y)) => (x + 1_220_000_000, y - 370_000_000))
+}
+
 test "no paths make an empty report, and so does a dot alone" {
   expect report_of([]).is_empty()
   expect report_of([open("A", [(1, 1)]), closed("B", [(2, 2), (2, 2)])]).is_empty()
@@ -82,6 +99,13 @@ test "a stretch follows bends, and stops where a run joins or parts" {
   ]
 }
 
+test "a path that crosses a stretch doesn't split it" {
+  a = open("A", [(0, 0), (6, 0), (6, 6)])
+  b = open("B", [(6, 4), (6, 0), (1, 0)])
+  expect report_of([a, b, open("C", [(2, -1), (3, 2)])])
+    == ["crossing (7/3, 0) A0 B1 C0", "stretch (1, 0) (6, 0) (6, 4) A B"]
+}
+
 test "a stretch that never stops is a ring" {
   a = closed("A", [(0, 0), (4, 0), (4, 4), (0, 4)])
   b = closed("B", [(4, 2), (4, 0), (0, 0), (0, 4), (4, 4)])
@@ -109,6 +133,11 @@ test "a stretch that stops where it began isn't a ring" {
 test "a path that turns straight back shares a stretch with itself" {
   expect report_of([open("A", [(0, 0), (10, 0), (4, 0)])]) == ["stretch (4, 0) (10, 0) A A"]
   expect report_of([closed("A", [(0, 0), (10, 0)])]) == ["stretch (0, 0) (10, 0) A A"]
+}
+
+test "a path that turns straight back on another touches it" {
+  expect report_of([open("A", [(0, 0), (10, 0)]), open("B", [(5, 5), (5, 0), (5, 3)])])
+    == ["touch (5, 0) A0 B1", "stretch (5, 0) (5, 3) B B"]
 }
 
 test "paths that run together don't cross, whichever sides they part on" {
