@@ -2,10 +2,9 @@
 // They take four times as long if each one moves all the other blocks.
 import crossings { Segment }
 
-const million = 1_000_000
+import /test/support/timing { check_time, timed }
 
-data WrongAnswer { wire: Int }
-data TooSlow {}
+const million = 1_000_000
 
 // Times a million level wires, and a line that zigzags across one of them half a million times.
 fn time_zigzag(wire: Int) -> Duration {
@@ -15,16 +14,12 @@ fn time_zigzag(wire: Int) -> Duration {
     segments.push(Segment.new(i, (i, 4 * wire + side), (i + 1, 4 * wire - side)))
   }
 
-  start = Clock.monotonic()
-  if crossings.find(segments).meetings.size != million - 1 { fail WrongAnswer { wire } }
-  elapsed = Clock.monotonic() - start
-  Console.print("a zigzag across wire {wire}: {elapsed.ms()} ms")
-  elapsed
+  timed("a zigzag across wire {wire}", million - 1, () => crossings.find(segments).meetings.size)
 }
 
 fn main() {
   // Wire 511 is the last in its block, at any block size that's a power of two up to 1024.
   // It's timed before and after the other, since a busy moment could slow down one run.
   times = [511, 10, 511].map(wire => time_zigzag(wire))
-  if min(times[0], times[2]) > times[1] * 3 { fail TooSlow {} }
+  check_time(min(times[0], times[2]), limit: times[1] * 3)
 }

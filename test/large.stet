@@ -4,40 +4,38 @@
 import crossings { Segment }
 import random
 
+import ./support/timing { check_time, timed }
+
 const million = 1_000_000
 const far = crossings.max_coordinate
 const time_limit = 60s
 
 data Counts { meetings: Int = 0, stretches: Int = 0, names: Int = 0 }
-data WrongAnswer { drawing: Text }
-data TooSlow { drawing: Text }
 
-fn timed(drawing: Str, is_right: fn() -> Bool) {
-  start = Clock.monotonic()
-  if not is_right() { fail WrongAnswer { drawing } }
-  elapsed = Clock.monotonic() - start
-  Console.print("{drawing}: {elapsed.ms()} ms")
-  if elapsed > time_limit { fail TooSlow { drawing } }
+fn counts_of(segments: [Segment<Int>]) -> Counts {
+  report = crossings.find(segments)
+  Counts {
+    meetings: report.meetings.size,
+    stretches: report.stretches.size,
+    names: report.meetings.sum(it => it.segments.size)
+      + report.stretches.sum(it => it.segments.size),
+  }
 }
 
 fn check(drawing: Str, segments: [Segment<Int>], expected: Counts) {
-  timed(drawing, () => {
-    report = crossings.find(segments)
-    expected == Counts {
-      meetings: report.meetings.size,
-      stretches: report.stretches.size,
-      names: report.meetings.sum(it => it.segments.size)
-        + report.stretches.sum(it => it.segments.size),
-    }
-  })
+  elapsed = timed(drawing, expected, () => counts_of(segments))
+  check_time(elapsed, time_limit)
 }
 
 fn check_pairs(segments: [Segment<Int>], expected: Int) {
-  timed("  as pairs", () => crossings.find_pairs(segments).size == expected)
+  elapsed = timed("  as pairs", expected, () => crossings.find_pairs(segments).size)
+  check_time(elapsed, time_limit)
 }
 
 fn check_without_joints(segments: [Segment<Int>], expected: Int) {
-  timed("  without joints", () => crossings.find_pairs_without_joints(segments).size == expected)
+  elapsed =
+    timed("  without joints", expected, () => crossings.find_pairs_without_joints(segments).size)
+  check_time(elapsed, time_limit)
 }
 
 // Returns `count` segments in a random order.

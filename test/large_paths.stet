@@ -2,6 +2,8 @@
 // each, trying every two passes or stopping at every point for every path would take far too long.
 import crossings { Path }
 
+import ./support/timing { check_time, timed }
+
 const many = 100_000
 const million = 1_000_000
 const time_limit = 20s
@@ -17,16 +19,9 @@ data Counts {
   runs: Int = 0,
 }
 
-data WrongAnswer { drawing: Text, found: Counts }
-data TooSlow { drawing: Text }
-
-fn check(drawing: Str, paths: [Path<Int>], expected: Counts) {
-  start = Clock.monotonic()
+fn counts_of(paths: [Path<Int>]) -> Counts {
   report = crossings.find_paths(paths)
-  elapsed = Clock.monotonic() - start
-  Console.print("{drawing}: {elapsed.ms()} ms")
-
-  found = Counts {
+  Counts {
     crossings: report.meetings.count(it => it.kind == :crossing),
     touches: report.meetings.count(it => it.kind == :touch),
     passes: report.meetings.sum(it => it.passes.size),
@@ -35,9 +30,11 @@ fn check(drawing: Str, paths: [Path<Int>], expected: Counts) {
     corners: report.stretches.sum(it => it.points.size),
     runs: report.stretches.sum(it => it.paths.size),
   }
+}
 
-  if found != expected { fail WrongAnswer { drawing, found } }
-  if elapsed > time_limit { fail TooSlow { drawing } }
+fn check(drawing: Str, paths: [Path<Int>], expected: Counts) {
+  elapsed = timed(drawing, expected, () => counts_of(paths))
+  check_time(elapsed, time_limit)
 }
 
 // Returns an open path for each number from 1 to `count`.
