@@ -3,10 +3,7 @@
 # reaches, and on its labels. So this puts each call alone in an inner package, and then all of them
 # with each kind of label. A new program that says `must not panic` has to add it and release.
 set -e
-package=$PWD
-folder=$(mktemp -d)
-trap 'rm -rf "$folder"' EXIT
-export STET_CACHE="$folder/cache"
+. slow/support/scratch.sh
 
 # Each line has a call's name, and a way to count something with it.
 cat > "$folder/calls" <<'END'
@@ -24,14 +21,10 @@ END
 sed -n 's/^pub fn \([A-Za-z_.]*\).*/\1/p' crossings*.stet | sort > "$folder/names"
 cut -d ' ' -f 1 "$folder/calls" | sort | diff "$folder/names" -
 
-cd "$folder"
-stet new inner package empty
-(cd inner && stet add "$package" local/crossings)
-
 # Takes a type of label, a value of it, lines of the table, and any `must` line for the inner
 # package. Each call has to count 1.
 try_calls() {
-  cat > "$folder/inner/inner.stet" <<END
+  new_inner <<END
 pub module
 
 $4
@@ -59,14 +52,9 @@ $(echo "$3" | sed 's/^[^ ]* \(.*\)/  found.push(\1)/')
   found
 }
 END
-  cd "$folder"
-  rm -rf app
-  stet new app tool empty
-  cd app
-  stet add ../inner local/inner > added.txt 2>&1 || { cat added.txt; exit 1; }
-  if grep "error:" added.txt; then exit 1; fi
-
-  cat > src/main.stet <<'END'
+  new_project app tool
+  add ../inner local/inner
+  expect_release_prints "$(echo "$3" | sed 's/.*/1/')" <<'END'
 must not panic
 
 import local/inner
@@ -75,8 +63,6 @@ fn main() {
   for count in inner.counts() { Console.print("{count}") }
 }
 END
-  stet release
-  test "$(out/main)" = "$(echo "$3" | sed 's/.*/1/')"
 }
 
 while read -r line; do

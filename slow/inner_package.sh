@@ -1,25 +1,12 @@
 #!/bin/sh
 # Run this from the project's top. It builds packages on this one, and adds each to a new program,
-# which has to pass with no error and then release. Like a new user, it starts with no saved proofs.
+# which has to pass with no error and then release.
 set -e
-package=$PWD
-folder=$(mktemp -d)
-trap 'rm -rf "$folder"' EXIT
-export STET_CACHE="$folder/cache"
-
-add() {
-  stet add "$1" "$2" > added.txt 2>&1 || { cat added.txt; exit 1; }
-  if grep "error:" added.txt; then exit 1; fi
-  rm added.txt
-}
+. slow/support/scratch.sh
 
 # Makes an inner package, given the failures and the body of its `answer`, and any `must` line.
 make_inner() {
-  cd "$folder"
-  rm -rf inner
-  stet new inner package empty
-  cd inner
-  cat > inner.stet <<END
+  new_inner <<END
 pub module
 
 $3
@@ -30,21 +17,18 @@ pub fn answer() -> Text fails $1 {
 $2
 }
 END
-  add "$package" local/crossings
-  stet check
 }
 
 # Checks the inner package's answer from a new program, which may add another package first.
 expect_answer() {
-  cd "$folder"
-  rm -rf app
-  stet new app tool empty
-  cd app
+  new_project app tool
   if [ "$2" ]; then add "$2" local/crossings; fi
   add ../inner local/inner
-  printf 'import local/inner\n\nfn main() { Console.print(inner.answer()) }\n' > src/main.stet
-  stet release
-  test "$(out/main)" = "$1"
+  expect_release_prints "$1" <<'END'
+import local/inner
+
+fn main() { Console.print(inner.answer()) }
+END
 }
 
 # Prints code for the streets, with a type of label and five labels.

@@ -1,17 +1,11 @@
 #!/bin/sh
-# Run this from the project's top. It releases programs that say `must not panic`. Like a new user,
-# it starts with no saved proofs.
+# Run this from the project's top. It releases programs that say `must not panic`.
 set -e
-package=$PWD
-folder=$(mktemp -d)
-trap 'rm -rf "$folder"' EXIT
-export STET_CACHE="$folder/cache"
+. slow/support/scratch.sh
 
-stet new "$folder/app" tool empty
-cd "$folder/app"
-stet add "$package" local/crossings
+new_app
 
-cat > src/main.stet <<'END'
+expect_release_prints "crossing at (3/2, 1/2)" <<'END'
 must not panic
 
 import local/crossings { Segment }
@@ -21,10 +15,12 @@ fn main() {
   if a.contact(b) is some(contact) { Console.print("{contact}") }
 }
 END
-stet release
-test "$(out/main)" = "crossing at (3/2, 1/2)"
 
-cat > src/main.stet <<'END'
+expect_release_prints "3 meetings, 1 stretch
+4 pairs
+3 without joints
+crossing at (0, 0)
+0 stretches" <<'END'
 must not panic
 
 import local/crossings { Path, Segment }
@@ -51,13 +47,4 @@ fn main() {
   for meeting in found.meetings { Console.print("{meeting.kind} at {meeting.point}") }
   Console.print("{found.stretches.size} stretches")
 }
-END
-stet release
-out/main > printed.txt
-diff - printed.txt <<'END'
-3 meetings, 1 stretch
-4 pairs
-3 without joints
-crossing at (0, 0)
-0 stretches
 END

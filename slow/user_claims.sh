@@ -1,17 +1,12 @@
 #!/bin/sh
 # Run this from the project's top. It releases programs whose own claims rest on the package's, so
-# they're proved again for their labels. Like a new user, it starts with no saved proofs.
+# they're proved again for their labels.
 set -e
-package=$PWD
-folder=$(mktemp -d)
-trap 'rm -rf "$folder"' EXIT
-export STET_CACHE="$folder/cache"
+. slow/support/scratch.sh
 
-stet new "$folder/app" tool empty
-cd "$folder/app"
-stet add "$package" local/crossings
+new_app
 
-cat > src/main.stet <<'END'
+expect_release_prints "false [2]" <<'END'
 import local/crossings { Segment }
 
 fn are_apart(wires: [Segment<Text>]) -> Bool {
@@ -35,10 +30,8 @@ fn main() {
   Console.print("{are_apart(wires)} {stretch_sizes(wires)}")
 }
 END
-stet release
-test "$(out/main)" = "false [2]"
 
-cat > src/main.stet <<'END'
+expect_release_prints "(1, 1)" <<'END'
 import local/crossings { Segment }
 
 fn count(wires: [Segment<Text>]) -> (Int, Int) {
@@ -53,10 +46,8 @@ fn main() {
   Console.print("{count(wires)}")
 }
 END
-stet release
-test "$(out/main)" = "(1, 1)"
 
-cat > src/main.stet <<'END'
+expect_release_prints "true" <<'END'
 import local/crossings { Segment }
 
 fn has_only_joints(wires: [Segment<Text>]) -> Bool {
@@ -76,10 +67,8 @@ fn main() {
   Console.print("{has_only_joints(wires)}")
 }
 END
-stet release
-test "$(out/main)" = "true"
 
-cat > src/main.stet <<'END'
+expect_release_prints "[2]" <<'END'
 import local/crossings { Path }
 
 fn pass_counts(wires: [Path<Text>]) -> List<Int> {
@@ -95,5 +84,3 @@ fn main() {
   Console.print("{pass_counts(wires)}")
 }
 END
-stet release
-test "$(out/main)" = "[2]"

@@ -2,19 +2,15 @@
 # Runs README.md's examples, and compares what they print with README.md. They run inside this
 # project, so they import the package by its own name.
 set -e
+. test/support/readme.sh
 mkdir -p tmp
 folder=$(mktemp -d tmp/readme_XXXXXX)
 trap 'rm -rf "$folder"' EXIT
 
-# Prints the block of a kind that has a number, counting from 1.
-block() {
-  awk -v kind="$1" -v number="$2" '
-    /^```/ { is_inside = $0 == "```" kind && ++seen == number; next }
-    is_inside' README.md
+expect_run_prints() {
+  sed 's|^import local/|import |' > "$folder/main.stet"
+  stet run "$folder/main.stet" > "$folder/printed.txt"
+  printf '%s\n' "$1" | diff - "$folder/printed.txt"
 }
 
-for number in 1 2 3; do
-  block stet $number | sed 's|^import local/|import |' > "$folder/main.stet"
-  stet run "$folder/main.stet" > "$folder/printed.txt"
-  block text $number | diff - "$folder/printed.txt"
-done
+for_each_example expect_run_prints
