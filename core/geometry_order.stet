@@ -407,23 +407,6 @@ pub proof fn joint_seen_at(a: Span, b: Span, at: Position) {
   if contact(a, b) is some(:touch(point)) { prove at.is_at(point) }
 }
 
-// `make_joint`, for a `proved require`.
-pub spec fn meet_as_joint(a: Span, b: Span) -> Bool {
-  opaque
-
-  claim result == make_joint(a, b)
-
-  prove every at: Position {
-    if first_meet_at(a, b, at) { make_joint(a, b) == look_joined(a, b, at) }
-  } by {
-    joint_seen_at(a, b, at)
-  }
-
-  proof contact_starts_here(a, b, contact_start(a, b))
-
-  any at: Position { first_meet_at(a, b, at) and look_joined(a, b, at) }
-}
-
 // A line, as two whole numbers. Spans of some length have the same one only if they're collinear.
 pub spec data Line { steepness: Int, intercept: Int }
 

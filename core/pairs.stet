@@ -27,19 +27,21 @@ pub fn meeting_pairs(spans: [Span], with_joints: Bool) -> List<IndexPair> {
   var found = List<IndexPair>(), line = Sweep.new(spans)
   loop {
     // Each wanted pair that has met so far is listed once.
-    invariant lists_pairs(
+    invariant adds_pairs(
       found,
+      [],
       spans,
       (a, b) => have_met(a, b, line.passed()) and is_wanted(a.span, b.span, with_joints),
     )
     decreases points.final_rank() - line.passed()
 
-    spec passed = sweep.Rank { value: line.passed() }
+    spec passed = line.passed()
     stop = line.next_stop() else break
+    proof meets_once(stop, spans, passed)
     if with_joints {
-      add_new_pairs(edit found, stop, proof_only(spans), proof_only(passed))
+      add_new_pairs(edit found, stop, proof_only(spans))
     } else {
-      add_new_pairs_without_joints(edit found, stop, proof_only(spans), proof_only(passed))
+      add_new_pairs_without_joints(edit found, stop, proof_only(spans))
     }
   }
 
@@ -53,58 +55,16 @@ pub spec fn is_wanted(a: Span, b: Span, with_joints: Bool) -> Bool {
   geometry.meet(a, b) and (with_joints or not geometry.make_joint(a, b))
 }
 
-// Adds each pair whose first shared point is this stop, so no pair comes up twice.
-fn add_new_pairs(
-  edit found: List<IndexPair>,
-  stop: Stop,
-  spans: ProofOnly<List<Span>>,
-  passed: ProofOnly<sweep.Rank>,
-) {
-  proved require stop.is_right(spans),
-    passed.value < stop.rank(),
-    sweep.is_quiet(spans, passed.value, stop.rank())
-  proved require lists_pairs(found, spans, (a, b) => have_met(a, b, passed.value))
-  claim lists_pairs(found, spans, (a, b) => have_met(a, b, stop.rank()))
+// Adds each pair whose first shared point is this stop, so no pair comes up twice. Two strands that
+// arrive from one direction overlap, and met where the later one started.
+fn add_new_pairs(edit found: List<IndexPair>, stop: Stop, spans: ProofOnly<List<Span>>) {
+  proved require stop.is_right(spans)
+  claim adds_pairs(found, old found, spans, (a, b) => are_new(a, b, stop))
 
-  spec arriving = stop.arriving
-  spec starting = stop.starting
-  prove every it in arriving { is_strand(spans, it) and it.span.has_length() }
-
-  proof meets_once(stop, spans, passed.value)
-
-  // Two strands that arrive in the same bundle overlap, and met where the later one started.
-  var last: Size = 0
-  for at, a in stop.arriving {
-    // The strands from `at` to `last` are what's left of a bundle.
-    invariant at <= last <= arriving.size
-    invariant last == at
-      or last == arriving.size
-      or arriving[last].span.steepness() != arriving[last - 1].span.steepness()
-    invariant lists_pairs(
-      found,
-      spans,
-      (x, y) => have_met(x, y, passed.value)
-        or are_paired(x, y, arriving, at)
-        or are_paired(y, x, arriving, at),
-    )
-
-    if at == last { last = sweep.bundle_end(stop.arriving, at) }
-    proof less_steep_come_after(arriving, at, last)
-    add_pairs(edit found, a, stop.arriving[last..], spans)
-  }
-
-  for at, a in stop.starting {
-    invariant lists_pairs(
-      found,
-      spans,
-      (x, y) => have_met(x, y, passed.value) or are_new(x, y, stop, at),
-    )
-
-    prove starting.count_of(a) > 0
-
-    add_pairs(edit found, a, stop.arriving, spans)
-    add_pairs(edit found, a, stop.starting[..at], spans)
-  }
+  prove are_steepest_first(stop.arriving, spans) and are_strands(stop.starting, spans)
+  add_less_steep_pairs(edit found, stop.arriving, stop.arriving, spans)
+  add_pairs_between(edit found, stop.starting, stop.arriving, spans)
+  add_all_pairs(edit found, stop.starting, spans)
 }
 
 // Like `add_new_pairs`, but leaves out the joints. It never visits them, since n strands that end
@@ -113,92 +73,114 @@ fn add_new_pairs_without_joints(
   edit found: List<IndexPair>,
   stop: Stop,
   spans: ProofOnly<List<Span>>,
-  passed: ProofOnly<sweep.Rank>,
 ) {
-  proved require stop.is_right(spans),
-    passed.value < stop.rank(),
-    sweep.is_quiet(spans, passed.value, stop.rank())
-  proved require lists_pairs(found, spans, (a, b) => have_met_unjoined(a, b, passed.value))
-  claim lists_pairs(found, spans, (a, b) => have_met_unjoined(a, b, stop.rank()))
-
-  // A strand that passes through the stop has no end there, so it makes no joint there.
-  passing = stop.arriving.filter(it => not stop.position.is_at(it.span.end))
-  add_arriving_pairs(edit found, stop, passing, spans)
-  add_starting_pairs(edit found, stop, passing, spans)
-
-  // Two strands with an end here make a joint, unless they set out together and so overlap.
-  setting_out = stop.leaving.filter(it => stop.position.is_at(it.span.start))
-  prove every it: Strand { setting_out.count_of(it) == Int(sets_out(it, stop)) }
-  add_bundled_pairs(edit found, setting_out, spans)
-  proof only_joints_are_skipped(stop, spans, passed.value)
-}
-
-// Pairs the strands that arrive from different directions, unless both end at the stop.
-fn add_arriving_pairs(
-  edit found: List<IndexPair>,
-  stop: Stop,
-  passing: [Strand],
-  spans: ProofOnly<List<Span>>,
-) {
-  proved require stop.has_arriving(spans), are_passing(passing, stop)
+  proved require stop.is_right(spans)
   claim adds_pairs(
     found,
     old found,
     spans,
-    (x, y) => arrive_unjoined(x, y, stop, stop.arriving.size),
+    (a, b) => are_new(a, b, stop) and not geometry.make_joint(a.span, b.span),
   )
 
-  prove every it in stop.arriving { is_strand(spans, it) and it.span.has_length() }
-  prove every it in passing { is_strand(spans, it) and it.span.has_length() }
-  for at, a in stop.arriving {
-    invariant adds_pairs(found, old found, spans, (x, y) => arrive_unjoined(x, y, stop, at))
+  // A strand that goes on through the stop has no end there, so it makes no joint there.
+  prove are_steepest_first(stop.arriving, spans) and are_strands(stop.starting, spans)
+  going_on = stop.arriving.filter(it => not stop.position.is_at(it.span.end))
+  prove every it: Strand { going_on.count_of(it) == Int(goes_on(it, stop)) }
+  if not going_on.is_empty() {
+    ending = stop.arriving.filter(it => stop.position.is_at(it.span.end))
+    prove every it: Strand {
+      ending.count_of(it) + going_on.count_of(it) == stop.arriving.count_of(it)
+    }
 
-    proof counts_one_more(stop.arriving, at)
-    others = if stop.position.is_at(a.span.end) { passing } else { stop.arriving[..] }
-    add_pairs(edit found, a, less_steep_than(a, others), spans)
+    add_less_steep_pairs(edit found, going_on, stop.arriving, spans)
+    add_less_steep_pairs(edit found, ending, going_on, spans)
+    add_pairs_between(edit found, stop.starting, going_on, spans)
+  }
+
+  // Two strands with an end here make a joint, unless they set out together and so overlap.
+  if stop.starting.size > 1 {
+    setting_out = stop.leaving.filter(it => stop.position.is_at(it.span.start))
+    prove every it: Strand { setting_out.count_of(it) == Int(sets_out(it, stop)) }
+    add_bundled_pairs(edit found, setting_out, spans)
+  }
+
+  proof only_joints_are_skipped(stop, spans)
+}
+
+// Takes two lists in order from the steepest to the least steep. Pairs each of `these` with each of
+// `those` that's less steep.
+fn add_less_steep_pairs(
+  edit found: List<IndexPair>,
+  these: [Strand],
+  those: [Strand],
+  spans: ProofOnly<List<Span>>,
+) {
+  proved require are_steepest_first(these, spans), are_steepest_first(those, spans)
+  claim adds_pairs(found, old found, spans, (x, y) => steeper_in_first(x, y, these, those))
+
+  var first: Size = 0
+  for at, a in these {
+    invariant adds_pairs(
+      found,
+      old found,
+      spans,
+      (x, y) => steeper_in_first(x, y, these[..at], those),
+    )
+
+    invariant first <= those.size and every i in 0..first {
+      every j in at..these.size { those[i].span.steepness() >= these[j].span.steepness() }
+    }
+
+    first = first_less_steep(a, those, first)
+    proof if first == those.size { rest_adds_nothing(these, at, those) }
+    if first == those.size { return }
+
+    proof counts_one_more(these, at)
+    proof less_steep_come_last(a, those, first)
+    add_pairs(edit found, a, those[first..], spans)
   }
 }
 
-// Pairs each strand that starts at the stop with each that passes through it.
-fn add_starting_pairs(
+// Pairs each of `these` with each of `those`.
+fn add_pairs_between(
   edit found: List<IndexPair>,
-  stop: Stop,
-  passing: [Strand],
+  these: [Strand],
+  those: [Strand],
   spans: ProofOnly<List<Span>>,
 ) {
-  proved require stop.is_right(spans), are_passing(passing, stop)
-  claim adds_pairs(found, old found, spans, (x, y) => starts_on(x, y, stop, stop.starting.size))
+  proved require are_strands(these, spans), are_strands(those, spans)
+  proved require every it in these { those.count_of(it) == 0 }
+  claim adds_pairs(found, old found, spans, (x, y) => one_in_each(x, y, these, those))
 
-  for at, a in stop.starting {
-    invariant adds_pairs(found, old found, spans, (x, y) => starts_on(x, y, stop, at))
+  for at, a in these {
+    invariant adds_pairs(found, old found, spans, (x, y) => one_in_each(x, y, these[..at], those))
 
-    add_pairs(edit found, a, passing, spans)
+    proof counts_one_more(these, at)
+    add_pairs(edit found, a, those, spans)
+  }
+}
+
+// Pairs every two of the strands.
+fn add_all_pairs(edit found: List<IndexPair>, strands: [Strand], spans: ProofOnly<List<Span>>) {
+  proved require are_strands(strands, spans)
+  claim adds_pairs(found, old found, spans, (x, y) => both_in(x, y, strands))
+
+  for at, a in strands {
+    invariant adds_pairs(found, old found, spans, (x, y) => both_in(x, y, strands[..at]))
+
+    proof counts_one_more(strands, at)
+    add_pairs(edit found, a, strands[..at], spans)
   }
 }
 
 // Takes strands in order from the least steep to the steepest, and pairs those of one direction.
 fn add_bundled_pairs(edit found: List<IndexPair>, strands: [Strand], spans: ProofOnly<List<Span>>) {
   proved require strands.sorted((a, b) => a.span.steepness() < b.span.steepness())
-  proved require every it in strands {
-    is_strand(spans, it) and it.span.has_length() and strands.count_of(it) == 1
-  }
-
-  claim every pair: IndexPair {
-    found.count_of(pair)
-      == (old found).count_of(pair) + Int(
-        pair.0 < pair.1 < spans.size
-          and are_bundled(strand_at(spans, pair.0), strand_at(spans, pair.1), strands, strands.size)
-      )
-  }
+  proved require are_strands(strands, spans), every it in strands { it.span.has_length() }
+  claim adds_pairs(found, old found, spans, (x, y) => are_bundled(x, y, strands, strands.size))
 
   for at, a in strands {
-    invariant every pair: IndexPair {
-      found.count_of(pair)
-        == (old found).count_of(pair) + Int(
-          pair.0 < pair.1 < spans.size
-            and are_bundled(strand_at(spans, pair.0), strand_at(spans, pair.1), strands, at)
-        )
-    }
+    invariant adds_pairs(found, old found, spans, (x, y) => are_bundled(x, y, strands, at))
 
     last = sweep.bundle_end(strands, at)
     proof rest_of_bundle(strands, at, last)
@@ -206,22 +188,19 @@ fn add_bundled_pairs(edit found: List<IndexPair>, strands: [Strand], spans: Proo
   }
 }
 
-// Takes strands in order from the steepest to the least steep.
-fn less_steep_than(a: Strand, strands: [Strand]) -> [Strand] {
+// Returns where the first strand from `from` on is that's less steep than `a`, or the list's size.
+fn first_less_steep(a: Strand, strands: [Strand], from: Size) -> Size {
   proved require a.span.has_length(), every it in strands { it.span.has_length() }
-  proved require strands.sorted((x, y) => x.span.steepness() > y.span.steepness())
-  claim every it: Strand {
-    result.count_of(it)
-      == if it.span.steepness() < a.span.steepness() { strands.count_of(it) } else { 0 }
+  claim result <= strands.size
+  claim every i in from..result { strands[i].span.steepness() >= a.span.steepness() }
+  claim result == strands.size or strands[result].span.steepness() < a.span.steepness()
+
+  for at in from..strands.size {
+    proof geometry.steeper_is_a_left_turn(a.span, strands[at].span)
+    if a.span.turn_to(strands[at].span) < 0 { return at }
   }
 
-  prove every b in strands {
-    (a.span.turn_to(b.span) >= 0) == (b.span.steepness() >= a.span.steepness())
-  } by {
-    geometry.steeper_is_a_left_turn(a.span, b.span)
-  }
-
-  strands[strands.partition_point(b => a.span.turn_to(b.span) >= 0)..]
+  strands.size
 }
 
 fn add_pairs(
@@ -238,16 +217,19 @@ fn add_pairs(
   for b in others { found.push((min(a.index, b.index), max(a.index, b.index))) }
 }
 
-// Whether the list has each pair that passes the test once, and no other.
-spec fn lists_pairs(found: [IndexPair], spans: [Span], passes: fn(Strand, Strand) -> Bool) -> Bool {
+// Whether the list has gained each pair that `is_added` once, and no other.
+spec fn adds_pairs(
+  found: [IndexPair],
+  before: [IndexPair],
+  spans: [Span],
+  is_added: fn(Strand, Strand) -> Bool,
+) -> Bool {
   every pair: IndexPair {
     found.count_of(pair)
-      == if pair.0 < pair.1 < spans.size
-          and passes(strand_at(spans, pair.0), strand_at(spans, pair.1)) {
-            1
-          } else {
-            0
-          }
+      == before.count_of(pair) + Int(
+        pair.0 < pair.1 < spans.size
+          and is_added(strand_at(spans, pair.0), strand_at(spans, pair.1))
+      )
   }
 }
 
@@ -261,78 +243,52 @@ spec fn have_met(a: Strand, b: Strand, passed: Int) -> Bool {
   geometry.first_meet_between(a.span, b.span, -1, passed + 1)
 }
 
-// Whether both arrive, and the first is steeper and is among those that are done.
-spec fn are_paired(a: Strand, b: Strand, arriving: [Strand], done: Int) -> Bool {
-  require 0 <= done <= arriving.size
-
-  arriving[..done].count_of(a) > 0
-    and arriving.count_of(b) > 0
-    and a.span.steepness() > b.span.steepness()
-}
-
-// Whether the two first meet at the stop, counting only the starting strands that are done.
-spec fn are_new(a: Strand, b: Strand, stop: Stop, done: Int) -> Bool {
-  require 0 <= done <= stop.starting.size
-
-  stop.arriving.count_of(a) + stop.starting[..done].count_of(a) > 0
-    and stop.arriving.count_of(b) + stop.starting[..done].count_of(b) > 0
+// Whether the two first meet at the stop.
+spec fn are_new(a: Strand, b: Strand, stop: Stop) -> Bool {
+  stop.arriving.count_of(a) + stop.starting.count_of(a) > 0
+    and stop.arriving.count_of(b) + stop.starting.count_of(b) > 0
     and geometry.look_newly_met(a.span, b.span, stop.position)
 }
 
-// Whether the list has gained each pair once for each way round that it passes the test.
-spec fn adds_pairs(
-  found: [IndexPair],
-  before: [IndexPair],
-  spans: [Span],
-  passes: fn(Strand, Strand) -> Bool,
-) -> Bool {
-  every pair: IndexPair {
-    found.count_of(pair)
-      == before.count_of(pair)
-        + if pair.0 < pair.1 < spans.size {
-          Int(passes(strand_at(spans, pair.0), strand_at(spans, pair.1)))
-            + Int(passes(strand_at(spans, pair.1), strand_at(spans, pair.0)))
-        } else {
-          0
-        }
-  }
-}
-
-spec fn have_met_unjoined(a: Strand, b: Strand, passed: Int) -> Bool {
-  have_met(a, b, passed) and not geometry.meet_as_joint(a.span, b.span)
-}
-
-spec fn passes_through(a: Strand, stop: Stop) -> Bool {
-  stop.arriving.count_of(a) > 0 and not stop.position.value().is_point(a.span.end)
-}
-
-spec fn are_passing(strands: [Strand], stop: Stop) -> Bool {
-  (every it: Strand { strands.count_of(it) == Int(passes_through(it, stop)) })
-    and strands.sorted((a, b) => a.span.steepness() > b.span.steepness())
+spec fn goes_on(a: Strand, stop: Stop) -> Bool {
+  stop.arriving.count_of(a) > 0 and not stop.position.is_at(a.span.end)
 }
 
 spec fn sets_out(a: Strand, stop: Stop) -> Bool {
   stop.leaving.count_of(a) > 0 and stop.position.is_at(a.span.start)
 }
 
-spec fn arrive_unjoined(a: Strand, b: Strand, stop: Stop, done: Int) -> Bool {
-  require 0 <= done <= stop.arriving.size
-
-  are_paired(a, b, stop.arriving, done) and (passes_through(a, stop) or passes_through(b, stop))
+// Whether each is one of the spans' strands, and is there once.
+spec fn are_strands(strands: [Strand], spans: [Span]) -> Bool {
+  every it in strands { is_strand(spans, it) and strands.count_of(it) == 1 }
 }
 
-spec fn starts_on(a: Strand, b: Strand, stop: Stop, done: Int) -> Bool {
-  require 0 <= done <= stop.starting.size
+spec fn are_steepest_first(strands: [Strand], spans: [Span]) -> Bool {
+  are_strands(strands, spans)
+    and (every it in strands { it.span.has_length() })
+    and strands.sorted((a, b) => a.span.steepness() > b.span.steepness())
+}
 
-  stop.starting[..done].count_of(a) > 0 and passes_through(b, stop)
+// Whether the steeper of the two is one of `these`, and the less steep is one of `those`.
+spec fn steeper_in_first(a: Strand, b: Strand, these: [Strand], those: [Strand]) -> Bool {
+  (a.span.steepness() > b.span.steepness() and these.count_of(a) > 0 and those.count_of(b) > 0)
+    or (b.span.steepness() > a.span.steepness() and these.count_of(b) > 0 and those.count_of(a) > 0)
+}
+
+spec fn one_in_each(a: Strand, b: Strand, these: [Strand], those: [Strand]) -> Bool {
+  (these.count_of(a) > 0 and those.count_of(b) > 0)
+    or (these.count_of(b) > 0 and those.count_of(a) > 0)
+}
+
+spec fn both_in(a: Strand, b: Strand, strands: [Strand]) -> Bool {
+  strands.count_of(a) > 0 and strands.count_of(b) > 0
 }
 
 // Whether both are in the list and have one direction, and either is among those that are done.
 spec fn are_bundled(a: Strand, b: Strand, strands: [Strand], done: Int) -> Bool {
   require 0 <= done <= strands.size
 
-  strands.count_of(a) > 0
-    and strands.count_of(b) > 0
+  both_in(a, b, strands)
     and strands[..done].count_of(a) + strands[..done].count_of(b) > 0
     and a.span.steepness() == b.span.steepness()
 }
@@ -343,6 +299,29 @@ proof fn counts_one_more(strands: [Strand], at: Int) {
   claim every it: Strand {
     strands[..at + 1].count_of(it) == strands[..at].count_of(it) + Int(it == strands[at])
       and strands[..at + 1].count_of(it) <= strands.count_of(it)
+  }
+}
+
+proof fn less_steep_come_last(a: Strand, strands: [Strand], first: Int) {
+  require 0 <= first <= strands.size
+  require every i, it in strands { (it.span.steepness() < a.span.steepness()) == (i >= first) }
+
+  claim every it: Strand {
+    strands[first..].count_of(it)
+      == if it.span.steepness() < a.span.steepness() { strands.count_of(it) } else { 0 }
+  }
+}
+
+proof fn rest_adds_nothing(these: [Strand], at: Int, those: [Strand]) {
+  require 0 <= at <= these.size
+  require every j in at..these.size {
+    every it in those { it.span.steepness() >= these[j].span.steepness() }
+  }
+
+  claim every x: Strand {
+    every y: Strand {
+      steeper_in_first(x, y, these, those) == steeper_in_first(x, y, these[..at], those)
+    }
   }
 }
 
@@ -362,23 +341,6 @@ proof fn rest_of_bundle(strands: [Strand], at: Int, last: Int) {
   }
 }
 
-proof fn less_steep_come_after(arriving: [Strand], at: Int, last: Int) {
-  require 0 <= at < last <= arriving.size,
-    arriving.sorted((a, b) => a.span.steepness() > b.span.steepness())
-  require arriving[last - 1].span.steepness() == arriving[at].span.steepness()
-  require last == arriving.size or arriving[last].span.steepness() != arriving[at].span.steepness()
-
-  claim every it: Strand {
-    arriving[last..].count_of(it)
-      == if it.span.steepness() < arriving[at].span.steepness() { arriving.count_of(it) } else { 0 }
-  }
-
-  claim every it: Strand {
-    arriving[..at + 1].count_of(it) == arriving[..at].count_of(it) + Int(it == arriving[at])
-      and arriving[..at + 1].count_of(it) <= arriving.count_of(it)
-  }
-}
-
 // Two strands that meet for the first time since the last stop do so at this one.
 proof fn meets_once(stop: Stop, spans: [Span], passed: Int) {
   require stop.is_right(spans), passed < stop.rank(), sweep.is_quiet(spans, passed, stop.rank())
@@ -386,8 +348,7 @@ proof fn meets_once(stop: Stop, spans: [Span], passed: Int) {
   claim every a: Strand {
     every b: Strand {
       if is_strand(spans, a) and is_strand(spans, b) {
-        are_new(a, b, stop, stop.starting.size)
-          == (have_met(a, b, stop.rank()) and not have_met(a, b, passed))
+        are_new(a, b, stop) == (have_met(a, b, stop.rank()) and not have_met(a, b, passed))
       }
     }
   } by {
@@ -397,31 +358,27 @@ proof fn meets_once(stop: Stop, spans: [Span], passed: Int) {
   }
 }
 
-// What the three rules for a stop find is just what first meets there and isn't a joint.
-proof fn only_joints_are_skipped(stop: Stop, spans: [Span], passed: Int) {
-  require stop.is_right(spans), passed < stop.rank(), sweep.is_quiet(spans, passed, stop.rank())
+// What the steps for a stop find is just what first meets there and isn't a joint.
+proof fn only_joints_are_skipped(stop: Stop, spans: [Span]) {
+  require stop.is_right(spans)
 
   claim every a: Strand {
     every b: Strand {
-      if is_strand(spans, a) and is_strand(spans, b) {
-        Int(have_met_unjoined(a, b, stop.rank()))
-          == Int(have_met_unjoined(a, b, passed))
-            + Int(arrive_unjoined(a, b, stop, stop.arriving.size))
-            + Int(arrive_unjoined(b, a, stop, stop.arriving.size))
-            + Int(starts_on(a, b, stop, stop.starting.size))
-            + Int(starts_on(b, a, stop, stop.starting.size))
-            + Int(
-              sets_out(a, stop) and sets_out(b, stop) and a.span.steepness() == b.span.steepness()
-            )
+      if a != b {
+        Int(are_new(a, b, stop) and not geometry.make_joint(a.span, b.span))
+          == Int(are_new(a, b, stop) and (goes_on(a, stop) or goes_on(b, stop))) + Int(
+            stop.starting.size > 1
+              and sets_out(a, stop)
+              and sets_out(b, stop)
+              and a.span.steepness() == b.span.steepness()
+          )
       }
     }
   } by {
     geometry.reaches_its_ends(a.span, stop.position)
     geometry.reaches_its_ends(b.span, stop.position)
     geometry.contact_starts_here(a.span, b.span, stop.position)
-    if are_new(a, b, stop, stop.starting.size) {
-      geometry.joint_seen_at(a.span, b.span, stop.position)
-    }
+    if are_new(a, b, stop) { geometry.joint_seen_at(a.span, b.span, stop.position) }
   }
 }
 
@@ -431,7 +388,7 @@ proof fn sorted_pairs_are_right(
   spans: [Span],
   with_joints: Bool,
 ) {
-  require lists_pairs(unsorted, spans, (a, b) => is_wanted(a.span, b.span, with_joints))
+  require adds_pairs(unsorted, [], spans, (a, b) => is_wanted(a.span, b.span, with_joints))
   require is_permutation(found, unsorted), found.sorted((a, b) => a < b), spans.size <= 1 << 56
 
   claim every (a, b) in found {
