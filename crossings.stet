@@ -16,6 +16,7 @@ import ./core/pairs
 import ./core/passes { Junction }
 import ./core/path_survey
 import ./core/points { Position, Rational }
+import ./core/restated
 import ./core/stretches
 import ./core/survey { Survey }
 import ./core/sweep { Stop }
@@ -446,7 +447,7 @@ spec fn Member.is_of(self, segments: [Segment<Label>]) -> Bool {
 // This and `in_range` keep guards out of the generic code. A package that says `must not panic`
 // could only prove one there if it also called that code with Int labels.
 fn contact_of(a: Span, b: Span) -> Contact {
-  proved require geometry.first_meet_between(a, b, -1, points.final_rank())
+  proved require restated.contact_starts_between(a, b, -1, points.final_rank())
 
   geometry.contact(a, b) else never
 }

@@ -8,7 +8,7 @@ proof fn span_holds_the_same<Label>(segment: Segment<Label>, p: Rational) {
 
 spec fn are_spans_of<Label>(spans: [Span], segments: [Segment<Label>]) -> Bool {
   spans.size == segments.size and spans.size <= 1 << 56 and every i in 0..spans.size {
-    spans[i] == geometry.spanning(segments[i].start, segments[i].end)
+    spans[i] == restated.span_between(segments[i].start, segments[i].end)
   }
 }
 

@@ -12,6 +12,11 @@ pub spec fn EventQueue.ranks(self) -> [Int] {
   @heap.items().map(event => event.rank())
 }
 
+// Whether a queue has an event at this rank. The final rank stands for one that never happens.
+pub spec fn is_queued(queued: [Int], rank: Int) -> Bool {
+  rank == points.final_rank() or queued.has(rank)
+}
+
 pub fn EventQueue.new() -> EventQueue {
   claim result.ranks().size == 0
 

@@ -8,7 +8,7 @@ import ./fraction { sign_of }
 import ./points { ExactPoint, Point, Position, Rational }
 
 // A segment without its label. It starts at the end that the sweep reaches first.
-// The `where` is `start <= end`, in a form that a `proved require` may use (see geometry_order).
+// For a user's build: the `where` spells out `start <= end`, since a point's `<=` is code.
 pub data Span { start: Point, end: Point }
   where start.x < end.x or (start.x == end.x and start.y <= end.y)
 
@@ -46,17 +46,6 @@ pub fn span_between(a: Point, b: Point) -> Span {
   claim (result.start == a and result.end == b) or (result.start == b and result.end == a)
 
   Span { start: min(a, b), end: max(a, b) }
-}
-
-// `span_between`, for a `proved require`.
-pub spec fn spanning(a: Point, b: Point) -> Span {
-  claim result == span_between(a, b)
-
-  if a.x < b.x or (a.x == b.x and a.y <= b.y) {
-    Span { start: a, end: b }
-  } else {
-    Span { start: b, end: a }
-  }
 }
 
 pub fn Span.dx(self) -> Int { @end.x - @start.x }

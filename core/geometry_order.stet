@@ -1,8 +1,7 @@
 // The geometry that the sweep's proofs rest on, in terms of ranks, so that they need no products.
 //
-// A `proved require` mustn't lead to ordinary code, not even `dx` or a point's `<`. A user's build
-// doesn't take that code to return, so it would reject each guard that rests on the `require`. Some
-// terms here are defined without code for that reason, and claim that they agree with it.
+// For a user's build: the terms that a `proved require` leads to call no code, so they spell out
+// `dx` and `dy`. Those that needed a second definition for that are in restated.stet.
 
 part of geometry
 
@@ -16,22 +15,12 @@ pub spec fn Span.end_rank(self) -> Int {
   @end.rank()
 }
 
-spec fn Span.has_end_rank(self, rank: Int) -> Bool { rank == @start_rank() or rank == @end_rank() }
-
 pub spec fn Span.has_length(self) -> Bool { @start_rank() < @end_rank() }
 
 // Positive if the position is above the span's line, negative if it's below, and 0 if it's on it.
 pub spec fn Span.clearance(self, position: Position) -> Int {
   opaque
   @offset(position.value())
-}
-
-pub spec fn Span.is_in_line_with(self, point: Point) -> Bool {
-  opaque
-
-  claim result == (@clearance(points.position_of(point)) == 0)
-
-  @offset(Rational { x: point.x, y: point.y, scale: 1 }) == 0
 }
 
 pub spec fn Span.reaches(self, position: Position) -> Bool {
@@ -224,31 +213,6 @@ pub proof fn swap_is_on_both(lower: Span, upper: Span, at: Position) {
   same_rank_is_reached(upper, at, crossing)  // and so is any position of the same rank.
 }
 
-// Whether a lower span rises through an upper one at this position.
-pub spec fn swap_at(lower: Span, upper: Span, at: Position) -> Bool {
-  opaque
-
-  claim result == (swap_rank(lower, upper) == at.rank())
-
-  proof if swap_rank(lower, upper) == at.rank() { swap_is_on_both(lower, upper, at) }
-  proof if lower.reaches(at) and upper.reaches(at) {
-    reaches_is_holds(lower, at)
-    reaches_is_holds(upper, at)
-    reaches_its_ends(lower, at)
-    reaches_its_ends(upper, at)
-    contact_seen_at(lower, upper, at)
-    contact_start_seen_at(lower, upper, at)
-    prove crosses(lower, upper) == (contact(lower, upper) is some(:crossing(_)))
-    if lower.has_length() and upper.has_length() { steeper_is_a_left_turn(upper, lower) }
-  }
-
-  lower.reaches(at)
-    and upper.reaches(at)
-    and lower.steepness() > upper.steepness()
-    and not lower.has_end_rank(at.rank())
-    and not upper.has_end_rank(at.rank())
-}
-
 proof fn gap_closes_at_swap(lower: Span, upper: Span, at: Position) {
   require lower.turn_to(upper) < 0, crosses(lower, upper)
 
@@ -357,27 +321,6 @@ pub proof fn contact_starts_here(a: Span, b: Span, at: Position) {
   if a.reaches(at) and b.reaches(at) { contact_start_seen_at(a, b, at) }
 }
 
-spec fn first_meet_at(a: Span, b: Span, at: Position) -> Bool {
-  a.reaches(at) and b.reaches(at) and look_newly_met(a, b, at)
-}
-
-// Whether the first point that two spans share is between two ranks.
-pub spec fn first_meet_between(a: Span, b: Span, from: Int, to: Int) -> Bool {
-  opaque
-
-  claim result == (meet(a, b) and from < contact_start(a, b).rank() < to)
-
-  prove every at: Position {
-    first_meet_at(a, b, at) == (meet(a, b) and contact_start(a, b).rank() == at.rank())
-  } by {
-    contact_starts_here(a, b, at)
-  }
-
-  proof contact_starts_here(a, b, contact_start(a, b))
-
-  any at: Position { from < at.rank() < to and first_meet_at(a, b, at) }
-}
-
 // Whether two spans share exactly one point, and it's an end of both.
 pub spec fn make_joint(a: Span, b: Span) -> Bool {
   opaque
@@ -388,8 +331,8 @@ pub spec fn make_joint(a: Span, b: Span) -> Bool {
 
 // Whether two spans that first meet at a position make a joint.
 pub spec fn look_joined(a: Span, b: Span, at: Position) -> Bool {
-  a.has_end_rank(at.rank())
-    and b.has_end_rank(at.rank())
+  a.has_end_at(at)
+    and b.has_end_at(at)
     and (a.end_rank() == at.rank() or b.end_rank() == at.rank() or a.steepness() != b.steepness())
 }
 

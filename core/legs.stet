@@ -8,6 +8,7 @@ must not panic
 
 import ./geometry { Span, span_between }
 import ./points { Point, Position, position_of }
+import ./restated
 
 // A listed point, which is repeated from `position` to `last_position` in its path's list.
 pub data Waypoint { point: Point, position: Size, last_position: Size }
@@ -50,7 +51,7 @@ pub spec fn are_linked(legs: [Leg]) -> Bool {
 }
 
 pub spec fn spans_of(legs: [Leg]) -> [Span] {
-  legs.map(leg => geometry.spanning(leg.start.point, leg.end.point))
+  legs.map(leg => restated.span_between(leg.start.point, leg.end.point))
 }
 
 pub fn Legs.new() -> Legs { Legs {} }

@@ -4,6 +4,7 @@ must not panic
 
 import ./geometry { Span, Strand }
 import ./points
+import ./restated
 import ./sweep { Stop, Sweep, is_strand, strand_at }
 
 type IndexPair = (Size, Size)
@@ -240,7 +241,7 @@ spec fn times_paired(pair: IndexPair, spans: [Span], a: Strand, others: [Strand]
 }
 
 spec fn have_met(a: Strand, b: Strand, passed: Int) -> Bool {
-  geometry.first_meet_between(a.span, b.span, -1, passed + 1)
+  restated.contact_starts_between(a.span, b.span, -1, passed + 1)
 }
 
 // Whether the two first meet at the stop.

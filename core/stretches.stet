@@ -6,6 +6,7 @@ part stretches_proofs
 
 import ./geometry { Line, Span, Strand }
 import ./points { Point, position_of }
+import ./restated
 import ./sweep { Stop }
 
 // The segments at `indexes` all run from `start` to `end`, and no other runs along any part of it.

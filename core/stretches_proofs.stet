@@ -66,7 +66,7 @@ spec fn Shared.is_sound(self, spans: [Span]) -> Bool {
     and (every index in @indexes {
       index < spans.size
         and covers(spans[index], @line, @start.rank())
-        and spans[index].is_in_line_with(@start)
+        and restated.clearance(spans[index], @start) == 0
         and @end.rank() <= spans[index].end_rank()
     })
     and every index, span in spans {
@@ -115,7 +115,7 @@ spec fn is_bundle(bundle: [Strand], spans: [Span], here: Point) -> Bool {
   if bundle.size < 2 { return false }
   line = bundle[0].span.line()
   sweep.lists(bundle, spans, span => covers(span, line, here.rank()))
-    and every it in bundle { it.span.is_in_line_with(here) }
+    and every it in bundle { restated.clearance(it.span, here) == 0 }
 }
 
 spec fn Collector.is_at_bundle(self, here: Point, bundle: [Strand]) -> Bool {

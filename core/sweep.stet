@@ -8,9 +8,10 @@ must not panic
 part sweep_proofs
 
 import ./block_list { BlockList }
-import ./event_queue { EventQueue }
+import ./event_queue { EventQueue, is_queued }
 import ./geometry { Span, Strand, swap_rank }
 import ./points { Position, final_rank }
+import ./restated
 
 // A point where some strand starts or ends, or where two cross.
 pub type Stop {
@@ -64,7 +65,7 @@ pub spec fn is_quiet(spans: [Span], from: Int, to: Int) -> Bool {
     not (from < span.start_rank() < to or from < span.end_rank() < to)
   })
     and every a in spans {
-      every b in spans { not geometry.first_meet_between(a, b, from, to) }
+      every b in spans { not restated.contact_starts_between(a, b, from, to) }
     }
 }
 

@@ -24,23 +24,7 @@ spec fn are_watched(line: [Strand], queued: [Int], passed: Int) -> Bool {
 }
 
 spec fn is_watched(lower: Span, upper: Span, queued: [Int], passed: Int) -> Bool {
-  were_in_order(lower, upper, passed) and has_swap(queued, lower, upper)
-}
-
-// Whether the queue has the point where two neighbors swap, if they ever do.
-spec fn has_swap(queued: [Int], lower: Span, upper: Span) -> Bool {
-  opaque
-
-  claim result == is_queued(queued, swap_rank(lower, upper))
-
-  proof unfold swap_rank(lower, upper)
-  proof if swap_rank(lower, upper) != final_rank() {
-    prove geometry.swap_at(lower, upper, geometry.crossing_of(lower, upper))
-  }
-
-  every at: Position {
-    if geometry.swap_at(lower, upper, at) { queued.has(at.rank()) }
-  }
+  were_in_order(lower, upper, passed) and restated.swap_is_queued(queued, lower, upper)
 }
 
 spec fn were_in_order(lower: Span, upper: Span, passed: Int) -> Bool {
@@ -49,8 +33,6 @@ spec fn were_in_order(lower: Span, upper: Span, passed: Int) -> Bool {
     at.rank() <= passed and geometry.leave_in_order(lower, upper, at)
   }
 }
-
-spec fn is_queued(queued: [Int], rank: Int) -> Bool { rank == final_rank() or queued.has(rank) }
 
 spec fn swap_of(below: Strand?, above: Strand?) -> Int {
   if below is some(lower) and above is some(upper) {
