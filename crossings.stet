@@ -1,7 +1,6 @@
 // Finds every place where labeled line segments or paths meet, with exact coordinates.
 
-// This file claims `never panics` and doesn't say `must not panic`. Its two guards rest on their
-// callers, so that line would stop a package that doesn't reach them from being added.
+// For a user's build: this module doesn't say `must not panic` (see AGENTS.md).
 
 pub module
 
@@ -434,7 +433,7 @@ fn list_pairs<Label>(segments: [Segment<Label>], with_joints: Bool) -> List<Pair
   found.map(((a, b)) => Pair {
     first: member_at(a, segments),
     second: member_at(b, segments),
-    contact: contact_of(segments[a].span(), segments[b].span()),
+    contact: guarded_contact(segments[a].span(), segments[b].span()),
   })
 }
 
@@ -444,24 +443,31 @@ spec fn Member.is_of(self, segments: [Segment<Label>]) -> Bool {
   @index < segments.size and identical(@label, segments[@index].label)
 }
 
-// This and `in_range` keep guards out of the generic code. A package that says `must not panic`
-// could only prove one there if it also called that code with Int labels.
-fn contact_of(a: Span, b: Span) -> Contact {
+// For a user's build: this holds a guard that the generic code mustn't (see AGENTS.md).
+fn guarded_contact(a: Span, b: Span) -> Contact {
   proved require restated.contact_starts_between(a, b, -1, points.final_rank())
 
   geometry.contact(a, b) else never
 }
 
-fn in_range(index: Size, count: Size) -> Size {
+// For a user's build: this does an index's bounds check, so the generic code that then uses the
+// index needs no guard (see AGENTS.md).
+fn guarded_index(index: Size, count: Size) -> Size {
   proved require index < count
 
   if index < count { index } else { never }
 }
 
+fn segment_label<Label>(index: Size, segments: [Segment<Label>]) -> read Label {
+  proved require index < segments.size
+
+  segments[guarded_index(index, segments.size)].label
+}
+
 fn member_at<Label>(index: Size, segments: [Segment<Label>]) -> Member<Label> {
   proved require index < segments.size
 
-  Member { index, label: segments[in_range(index, segments.size)].label }
+  Member { index, label: segment_label(index, segments) }
 }
 
 fn meeting_at<Label>(
@@ -487,7 +493,7 @@ fn meeting_at<Label>(
   proof names_are_right(strands, unsorted, stop.position, segments, spans)
   participants = strands.map(strand => Participant {
     index: strand.index,
-    label: member_at(strand.index, segments).label,
+    label: segment_label(strand.index, segments),
     ends_here: strand.span.has_end_at(stop.position),
   })
 

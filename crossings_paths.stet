@@ -50,6 +50,7 @@ spec fn Path.lists(self, pairs: [(Int, Int)]) -> Bool {
 }
 
 fn checked_points(pairs: [(Int, Int)]) -> List<Point> {
+  // For a user's build: this keeps a guard on `Path`'s `where` out of the generic code.
   claim if succeeds { result.size > 0 }
 
   if pairs.is_empty() { fail EmptyPath {} }
@@ -128,10 +129,10 @@ pub fn find_paths<Label>(paths: [Path<Label>]) -> PathReport<Label> {
   }
 }
 
-fn path_member_at<Label>(index: Size, paths: [Path<Label>]) -> Member<Label> {
+fn path_label<Label>(index: Size, paths: [Path<Label>]) -> read Label {
   proved require index < paths.size
 
-  Member { index, label: paths[in_range(index, paths.size)].label }
+  paths[guarded_index(index, paths.size)].label
 }
 
 fn path_meeting_of<Label>(junction: Junction, paths: [Path<Label>]) -> PathMeeting<Label> {
@@ -141,7 +142,7 @@ fn path_meeting_of<Label>(junction: Junction, paths: [Path<Label>]) -> PathMeeti
 
   named = junction.visits.map(it => Pass {
     index: it.path,
-    label: path_member_at(it.path, paths).label,
+    label: path_label(it.path, paths),
     position: it.position,
     ends_here: it.ends_here,
   })
@@ -154,6 +155,6 @@ fn path_stretch_of<Label>(chain: Chain, paths: [Path<Label>]) -> PathStretch<Lab
 
   proved require every index in chain.paths { index < paths.size }
 
-  members = chain.paths.map(index => path_member_at(index, paths))
+  members = chain.paths.map(index => Member { index, label: path_label(index, paths) })
   PathStretch { points: chain.points, is_ring: chain.is_ring, paths: members }
 }

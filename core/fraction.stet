@@ -19,7 +19,8 @@ internal fn mixed(whole: Int, rest: Int, denominator: Int) -> Fraction {
   divisor = rest.gcd(denominator)
   proof dividing_leaves_no_factor(rest, denominator)
 
-  // The first form keeps the `where` without the help of a claim, which a user's build may lack.
+  // For a user's build: the new denominator is just `denominator / divisor`. It's written this way
+  // so that the `where` holds without the help of a claim (see AGENTS.md).
   prove (denominator - 1) / divisor + 1 == denominator / divisor
   Fraction { whole, rest: rest / divisor, denominator: (denominator - 1) / divisor + 1 }
 }

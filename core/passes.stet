@@ -132,6 +132,7 @@ fn makes_pass(leg: Leg, here: Position) -> Bool {
 
 // Returns none for a dot.
 fn directions_at(leg: Leg, here: Position, all_legs: [Leg]) -> Directions? {
+  // For a user's build: this is a plain `require`, so the index below needs no claim.
   require if leg.next is some(next) { next < all_legs.size }
 
   claim result == ways_of(leg, here, all_legs)

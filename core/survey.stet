@@ -1,7 +1,7 @@
 // A sweep that gathers the shared stretches as it goes.
 //
-// Keeping the two in step here lets each call that has a `proved require` be `internal`. If one
-// were `pub`, every program that uses the package would have to prove the sweep again.
+// For a user's build: keeping the two in step here lets their calls that have a `proved require` be
+// `internal` (see AGENTS.md).
 
 must not panic
 
