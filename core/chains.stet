@@ -44,13 +44,13 @@ internal fn chains_of(pieces: [Shared], all_legs: [Leg]) -> List<Chain> {
   claim every chain in result { chain.is_of(all_legs) }
   claim result.sorted((a, b) => a.points < b.points)
 
-  joints = joints_between(pieces, all_legs)
+  continuations = continuations_of(pieces, all_legs)
   var chains = List<Chain>(), is_used = List.filled(pieces.size, false)
   for piece in 0..pieces.size {
     for is_end in [false, true] {
       tip = Tip { piece, is_end }
-      if not is_used[piece] and not joints.has(tip) {
-        chains.push(follow(tip, pieces, all_legs, joints, edit is_used))
+      if not is_used[piece] and not continuations.has(tip) {
+        chains.push(follow(tip, pieces, all_legs, continuations, edit is_used))
       }
     }
   }
@@ -59,7 +59,9 @@ internal fn chains_of(pieces: [Shared], all_legs: [Leg]) -> List<Chain> {
   // point's neighbors, so following it gives the list that comes first.
   for piece in 0..pieces.size {
     if not is_used[piece] {
-      chains.push(follow(Tip { piece, is_end: false }, pieces, all_legs, joints, edit is_used))
+      chains.push(
+        follow(Tip { piece, is_end: false }, pieces, all_legs, continuations, edit is_used)
+      )
     }
   }
 
@@ -72,11 +74,12 @@ fn follow(
   first: Tip,
   pieces: [Shared],
   all_legs: [Leg],
-  joints: Map<Tip, Tip>,
+  continuations: Map<Tip, Tip>,
   edit is_used: List<Bool>,
 ) -> Chain {
   proved require are_pieces_of(pieces, all_legs), first.piece < pieces.size
-  proved require is_used.size == pieces.size, every _, tip in joints { tip.piece < pieces.size }
+  proved require is_used.size == pieces.size,
+    every _, tip in continuations { tip.piece < pieces.size }
   claim result.is_of(all_legs) and is_used.size == pieces.size
 
   paths = pieces[first.piece].indexes.map(index => all_legs[index].path)
@@ -86,7 +89,7 @@ fn follow(
 
     is_used[tip.piece] = true
     course.push(tip.point(pieces))
-    tip = joints.get(tip.opposite()) else {
+    tip = continuations.get(tip.opposite()) else {
       course.push(tip.opposite().point(pieces))
       return Chain { points: min(course, course.reversed()), is_ring: false, paths }
     }
@@ -97,19 +100,19 @@ fn follow(
 
 // Returns the tip that a stretch carries on to from each tip, unless it stops there. It carries on
 // if all the runs of each piece go to the other.
-fn joints_between(pieces: [Shared], all_legs: [Leg]) -> Map<Tip, Tip> {
+fn continuations_of(pieces: [Shared], all_legs: [Leg]) -> Map<Tip, Tip> {
   proved require legs.are_linked(all_legs), are_pieces_of(pieces, all_legs)
   claim every _, tip in result { tip.piece < pieces.size }
 
-  var joints = Map<Tip, Tip>()
+  var continuations = Map<Tip, Tip>()
   for (a, b), runs in count_turns(pieces, all_legs) {
     if runs == pieces[a.piece].indexes.size and runs == pieces[b.piece].indexes.size {
-      joints[a] = b
-      joints[b] = a
+      continuations[a] = b
+      continuations[b] = a
     }
   }
 
-  joints
+  continuations
 }
 
 // Counts the runs that bend from one piece to another, either way, for each two tips.

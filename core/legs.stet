@@ -30,7 +30,7 @@ pub fn Leg.is_forward(self) -> Bool { @start.point < @end.point }
 
 // Takes a point of the leg. Returns its position in the path's list if it's listed, and otherwise
 // the position just before it.
-pub fn Leg.position_of(self, here: Position) -> Size {
+pub fn Leg.list_position_at(self, here: Position) -> Size {
   if here.is_at(@start.point) { return @start.position }
 
   before = if @is_forward() { -1 } else { 1 }

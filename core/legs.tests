@@ -13,7 +13,7 @@ fn described(pairs: [(Int, Int)], is_closed: Bool) -> List<Text> {
 }
 
 fn positions(leg: Leg, pairs: [(Int, Int)]) -> List<Int> {
-  pairs.map(((x, y)) => leg.position_of(position_of(Point { x, y })))
+  pairs.map(((x, y)) => leg.list_position_at(position_of(Point { x, y })))
 }
 
 test "a leg ends where its path bends or turns back, and nowhere else" {

@@ -63,9 +63,9 @@ fn is_one_bundle(position: Position, strands: [Strand]) -> Bool {
 
   proof all_parallel(strands[0].span, strands)
 
-  is_joint = strands.any(strand => position.is_at(strand.span.start))
+  starts_and_ends = strands.any(strand => position.is_at(strand.span.start))
     and strands.any(strand => position.is_at(strand.span.end))
-  not is_joint and strands.all(strand => strands[0].span.turn_to(strand.span) == 0)
+  not starts_and_ends and strands.all(strand => strands[0].span.turn_to(strand.span) == 0)
 }
 
 // The order of the strands never changes the kind of their meeting.

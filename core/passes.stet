@@ -80,6 +80,7 @@ spec fn has_crossing(all_legs: [Leg], at: Position) -> Bool {
   }
 }
 
+// Whether the leg makes a pass through the point, which may be at one of its ends.
 spec fn passes_through(leg: Leg, at: Position) -> Bool {
   leg.span().reaches(at) and (leg.starts_path or not at.is_at(leg.start.point))
 }
@@ -149,5 +150,5 @@ fn directions_at(leg: Leg, here: Position, all_legs: [Leg]) -> Directions? {
 
 fn visit_at(leg: Leg, here: Position) -> Visit {
   ends_here = here.is_at(leg.start.point) or (here.is_at(leg.end.point) and leg.next is none)
-  Visit { path: leg.path, position: leg.position_of(here), ends_here }
+  Visit { path: leg.path, position: leg.list_position_at(here), ends_here }
 }

@@ -48,10 +48,11 @@ pub spec fn Stop.has_leaving(self, spans: [Span]) -> Bool {
     and @leaving.sorted((a, b) => a.span.steepness() < b.span.steepness())
 }
 
-// Whether there's one strand for each span that passes the test, and no other.
-pub spec fn lists(strands: [Strand], spans: [Span], passes: fn(Span) -> Bool) -> Bool {
+// Whether there's one strand for each span that `is_listed`, and no other.
+pub spec fn lists(strands: [Strand], spans: [Span], is_listed: fn(Span) -> Bool) -> Bool {
   every strand: Strand {
-    strands.count_of(strand) == if is_strand(spans, strand) and passes(strand.span) { 1 } else { 0 }
+    strands.count_of(strand)
+      == if is_strand(spans, strand) and is_listed(strand.span) { 1 } else { 0 }
   }
 }
 

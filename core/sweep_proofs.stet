@@ -477,13 +477,13 @@ pub proof fn once_each_is_distinct<T: Exact>(items: [T]) {
 }
 
 // What `lists` says about the items themselves.
-pub proof fn listed_strands(strands: [Strand], spans: [Span], passes: fn(Span) -> Bool) {
-  require lists(strands, spans, passes), spans.size <= 1 << 56
+pub proof fn listed_strands(strands: [Strand], spans: [Span], is_listed: fn(Span) -> Bool) {
+  require lists(strands, spans, is_listed), spans.size <= 1 << 56
 
-  claim every it in strands { is_strand(spans, it) and passes(it.span) }
+  claim every it in strands { is_strand(spans, it) and is_listed(it.span) }
 
   claim every i, span in spans {
-    if passes(span) { strands.has(strand_at(spans, i)) }
+    if is_listed(span) { strands.has(strand_at(spans, i)) }
   }
 
   claim strands.all_distinct(it => it.index) by { once_each_is_distinct(strands) }
