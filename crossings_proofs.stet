@@ -1,4 +1,4 @@
-// The lemmas that turn what's proved of the sweep into crossings.stet's claims.
+// The lemmas that turn what's proved of the sweep into the claims about segments.
 
 part of crossings
 

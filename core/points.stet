@@ -29,6 +29,8 @@ pub ExactPoint is Shown {
 // limit.
 pub spec data Rational { x: Int, y: Int, scale: Int }
 
+pub spec fn as_rational(point: Point) -> Rational { Rational { x: point.x, y: point.y, scale: 1 } }
+
 pub spec fn Rational.is_point(self, point: Point) -> Bool {
   @x == point.x * @scale and @y == point.y * @scale
 }

@@ -5,7 +5,7 @@ must not panic
 
 import ./event_queue { is_queued }
 import ./geometry { Span, contact, contact_start, meet, swap_rank }
-import ./points { Point, Position, Rational, final_rank, position_of }
+import ./points { Point, Position, as_rational, final_rank, position_of }
 
 pub spec fn span_between(a: Point, b: Point) -> Span {
   claim result == geometry.span_between(a, b)
@@ -22,7 +22,7 @@ pub spec fn clearance(span: Span, point: Point) -> Int {
 
   claim result == span.clearance(position_of(point))
 
-  span.offset(Rational { x: point.x, y: point.y, scale: 1 })
+  span.offset(as_rational(point))
 }
 
 // Whether the first point that two spans share is between two ranks.
