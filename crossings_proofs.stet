@@ -26,19 +26,6 @@ proof fn seen_from_position<Label>(segments: [Segment<Label>], spans: [Span], at
   }
 }
 
-proof fn all_are_at_stop(stop: Stop, spans: [Span]) {
-  require stop.is_right(spans)
-
-  claim sweep.lists(stop.arriving + stop.starting, spans, span => span.reaches(stop.position))
-
-  prove every it: Strand {
-    (stop.arriving + stop.starting).count_of(it)
-      == if sweep.is_strand(spans, it) and it.span.reaches(stop.position) { 1 } else { 0 }
-  } by {
-    geometry.reaches_its_ends(it.span, stop.position)
-  }
-}
-
 proof fn kind_is_right<Label>(
   strands: [Strand],
   at: Position,

@@ -212,7 +212,7 @@ fn meeting_at<Label>(
   }
 
   var strands = stop.arriving + stop.starting
-  proof all_are_at_stop(stop, spans)
+  proof sweep.all_are_at_stop(stop, spans)
   proof kind_is_right(strands, stop.position, segments, spans)
   kind = try meetings.kind_at(stop.position, strands)
 

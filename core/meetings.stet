@@ -68,16 +68,6 @@ fn is_one_bundle(position: Position, strands: [Strand]) -> Bool {
   not starts_and_ends and strands.all(strand => strands[0].span.turn_to(strand.span) == 0)
 }
 
-// The order of the strands never changes the kind of their meeting.
-pub proof fn order_is_ignored(position: Position, strands: [Strand], shuffled: [Strand]) {
-  require all_hold(position, strands), is_permutation(strands, shuffled)
-  require strands.size <= Size.max_items(), shuffled.size <= Size.max_items()
-
-  claim kind_at(position, strands) == kind_at(position, shuffled)
-
-  prove every strand in shuffled { strands.has(strand) }
-}
-
 // There's a meeting exactly when two different strands cross or touch.
 pub proof fn takes_two_strands(position: Position, strands: [Strand]) {
   require all_hold(position, strands), strands.all_distinct(strand => strand.index)

@@ -25,13 +25,7 @@ proof fn passing_are_found(stop: Stop, all_legs: [Leg], passing: [Strand]) {
 
   spec spans = legs.spans_of(all_legs)
   spec strands = stop.arriving + stop.starting
-  prove every it: Strand {
-    strands.count_of(it)
-      == if sweep.is_strand(spans, it) and it.span.reaches(stop.position) { 1 } else { 0 }
-  } by {
-    geometry.reaches_its_ends(it.span, stop.position)
-  }
-
+  sweep.all_are_at_stop(stop, spans)
   sweep.listed_strands(strands, spans, span => span.reaches(stop.position))
   prove every index, leg in all_legs {
     if passes_through(leg, stop.position) { passing.has(sweep.strand_at(spans, index)) }

@@ -488,3 +488,17 @@ pub proof fn listed_strands(strands: [Strand], spans: [Span], is_listed: fn(Span
 
   claim strands.all_distinct(it => it.index) by { once_each_is_distinct(strands) }
 }
+
+// Between them, the arriving and the starting strands are all of those that reach the stop.
+pub proof fn all_are_at_stop(stop: Stop, spans: [Span]) {
+  require stop.is_right(spans)
+
+  claim lists(stop.arriving + stop.starting, spans, span => span.reaches(stop.position))
+
+  prove every it: Strand {
+    (stop.arriving + stop.starting).count_of(it)
+      == if is_strand(spans, it) and it.span.reaches(stop.position) { 1 } else { 0 }
+  } by {
+    geometry.reaches_its_ends(it.span, stop.position)
+  }
+}
