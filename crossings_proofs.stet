@@ -7,7 +7,7 @@ proof fn span_holds_the_same<Label>(segment: Segment<Label>, p: Rational) {
 }
 
 spec fn are_spans_of<Label>(spans: [Span], segments: [Segment<Label>]) -> Bool {
-  spans.size == segments.size and spans.size <= 1 << 56 and every i in 0..spans.size {
+  spans.size == segments.size and spans.size <= sweep.max_spans and every i in 0..spans.size {
     spans[i] == restated.span_between(segments[i].start, segments[i].end)
   }
 }
@@ -273,7 +273,7 @@ proof fn labeled_leads<Label>(
   segments: [Segment<Label>],
   spans: [Span],
 ) {
-  require spans.size <= 1 << 56
+  require spans.size <= sweep.max_spans
   require is_labeled(a, first, segments),
     is_labeled(b, second, segments),
     first.leads(second),
@@ -283,7 +283,7 @@ proof fn labeled_leads<Label>(
 }
 
 proof fn indexes_are_in_range(shared: [stretches.Shared], spans: [Span]) {
-  require spans.size <= 1 << 56, stretches.are_right(shared, spans)
+  require spans.size <= sweep.max_spans, stretches.are_right(shared, spans)
 
   claim every it in shared {
     every index in it.indexes { index < spans.size }

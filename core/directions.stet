@@ -7,15 +7,20 @@ import ./geometry { span_between }
 import ./meetings { Kind }
 import ./points { Point }
 
+// What a bearing gains when its direction is reversed. It's more than any steepness, so the two
+// halves of the circle don't overlap.
+pub const half_turn: i128 = 1 << 101
+
 // Returns a number for the direction from one point to another. It grows counterclockwise, and ends
 // at straight down. Two slopes differ by more than 2^-62, so rounding never makes them equal.
 pub fn bearing(from: Point, to: Point) -> i128 {
-  claim result == span_between(from, to).steepness() + if from < to { 0 } else { 1 << 101 }
+  claim result == span_between(from, to).steepness() + if from < to { 0 } else { half_turn }
 
+  // This works out `Span.steepness`, which explains the numbers.
   span = span_between(from, to)
   (dx, dy) = (i128(span.dx()), i128(span.dy()))
   steepness = if dx == 0 { i128(1) << 100 } else { (dy + dx * (1 << 31)) * (1 << 62) / dx }
-  if from < to { steepness } else { steepness + (1 << 101) }
+  if from < to { steepness } else { steepness + half_turn }
 }
 
 // Those of the directions that the sweep moves in come first, and in each half a left turn makes

@@ -27,14 +27,19 @@ pub spec fn Span.reaches(self, position: Position) -> Bool {
   @start_rank() <= position.rank() <= @end_rank() and @clearance(position) == 0
 }
 
-// A whole number that grows with the slope, and is the same only for spans that are parallel.
+// Any other span's steepness is below 2^94.
+pub spec fn vertical_steepness() -> Int { 1 << 100 }
+
+// A whole number that grows with the slope, and is the same only for spans that are parallel. The
+// slope is raised by 2^31 so that it's never negative, and is in units of 2^-62, since two slopes
+// differ by more than that.
 pub spec fn Span.steepness(self) -> Int {
   opaque
 
-  claim 0 <= result <= 1 << 100
+  claim 0 <= result <= vertical_steepness()
 
   (dx, dy) = (@end.x - @start.x, @end.y - @start.y)
-  if dx == 0 { 1 << 100 } else { (dy + dx * (1 << 31)) * (1 << 62) / dx }
+  if dx == 0 { vertical_steepness() } else { (dy + dx * (1 << 31)) * (1 << 62) / dx }
 }
 
 pub proof fn steeper_is_a_left_turn(a: Span, b: Span) {

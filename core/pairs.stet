@@ -390,7 +390,9 @@ proof fn sorted_pairs_are_right(
   with_joints: Bool,
 ) {
   require adds_pairs(unsorted, [], spans, (a, b) => is_wanted(a.span, b.span, with_joints))
-  require is_permutation(found, unsorted), found.sorted((a, b) => a < b), spans.size <= 1 << 56
+  require is_permutation(found, unsorted),
+    found.sorted((a, b) => a < b),
+    spans.size <= sweep.max_spans
 
   claim every (a, b) in found {
     a < b < spans.size and is_wanted(spans[a], spans[b], with_joints)

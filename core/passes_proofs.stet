@@ -16,7 +16,7 @@ spec fn are_passing(strands: [Strand], at: Position, all_legs: [Leg]) -> Bool {
 }
 
 proof fn passing_are_found(stop: Stop, all_legs: [Leg], passing: [Strand]) {
-  require stop.is_right(legs.spans_of(all_legs)), all_legs.size <= 1 << 56
+  require stop.is_right(legs.spans_of(all_legs)), all_legs.size <= sweep.max_spans
   require passing == (stop.arriving + stop.starting).filter(
     it => it.index < all_legs.size and makes_pass(all_legs[it.index], stop.position)
   )
@@ -77,8 +77,8 @@ proof fn has_way_back(leg: Leg, at: Position, all_legs: [Leg]) {
 
   claim if leg.span().start_rank() != at.rank() {
     ways_of(leg, at, all_legs) is some(ways)
-      and (ways.low == leg.span().steepness() + (1 << 101)
-        or ways.high == leg.span().steepness() + (1 << 101))
+      and (ways.low == leg.span().steepness() + directions.half_turn
+        or ways.high == leg.span().steepness() + directions.half_turn)
   }
 }
 

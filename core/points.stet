@@ -66,7 +66,8 @@ pub spec fn Position.value(self) -> Rational {
 }
 
 // For proofs: a whole number that grows along the sweep's order. Two positions have the same rank
-// only if they're the same point, so reasoning about order needs no fractions.
+// only if they're the same point, so reasoning about order needs no fractions. In fine units a
+// coordinate is below 2^157, so multiplying x by 2^160 makes it outweigh any y.
 pub spec fn Position.rank(self) -> Int {
   opaque
 

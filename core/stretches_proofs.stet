@@ -129,8 +129,10 @@ spec fn past(here: Point, bundle: [Strand]) -> Progress {
   Progress { rank: here.rank(), steepness: bundle[0].span.steepness() + 1 }
 }
 
+spec fn steeper_than_any() -> Int { geometry.vertical_steepness() + 1 }
+
 spec fn next_steepness(stop: Stop, at: Int) -> Int {
-  if stop.leaving.get(at) is some(strand) { strand.span.steepness() } else { 1 << 101 }
+  if stop.leaving.get(at) is some(strand) { strand.span.steepness() } else { steeper_than_any() }
 }
 
 // Nothing has to be done where there's no cut that two spans go on from.
@@ -537,7 +539,7 @@ spec fn are_distinct(a: Shared, b: Shared) -> Bool {
 }
 
 proof fn apart_are_distinct(a: Shared, b: Shared, spans: [Span]) {
-  require spans.size <= 1 << 56, a.is_right(spans), b.is_right(spans), are_apart(a, b)
+  require spans.size <= sweep.max_spans, a.is_right(spans), b.is_right(spans), are_apart(a, b)
 
   claim are_distinct(a, b) and are_distinct(b, a)
 

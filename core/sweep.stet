@@ -13,6 +13,10 @@ import ./geometry { Span, Strand, swap_rank }
 import ./points { Position, final_rank }
 import ./restated
 
+// The largest `Size`, so every span's index fits in a `Strand`. No real list is this long, but a
+// proof's lists have no limit, so a lemma that needs one requires this.
+pub const max_spans = 1 << 56
+
 // A point where some strand starts or ends, or where two cross.
 pub type Stop {
   pub readonly position: Position,
@@ -85,7 +89,7 @@ pub type Sweep {
   pub readonly spans: ProofOnly<List<Span>>,
   last_stop: ProofOnly<Rank> = proof_only(Rank { value: -1 }),
 }
-  claim @spans.size <= 1 << 56
+  claim @spans.size <= max_spans
 
 // The rank of the last stop, or -1 before the first.
 pub spec fn Sweep.passed(self) -> Int { @last_stop.value }

@@ -478,7 +478,7 @@ pub proof fn once_each_is_distinct<T: Exact>(items: [T]) {
 
 // What `lists` says about the items themselves.
 pub proof fn listed_strands(strands: [Strand], spans: [Span], is_listed: fn(Span) -> Bool) {
-  require lists(strands, spans, is_listed), spans.size <= 1 << 56
+  require lists(strands, spans, is_listed), spans.size <= max_spans
 
   claim every it in strands { is_strand(spans, it) and is_listed(it.span) }
 
