@@ -252,8 +252,8 @@ proof fn labeled_is_right<Label>(
 
   claim stretch.is_right(segments)
 
-  unfold shared.is_right(spans)
-  unfold stretch.is_right(segments)
+  unfold shared.is_right(spans)      // The two say the same,
+  unfold stretch.is_right(segments)  // one of spans and the other of segments.
   prove every index in 0..segments.size { stretch.names(index) == shared.indexes.has(index) }
   prove every index, segment in segments {
     every point in [shared.start, shared.end] {

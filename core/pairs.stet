@@ -62,7 +62,6 @@ fn add_new_pairs(edit found: List<IndexPair>, stop: Stop, spans: ProofOnly<List<
   proved require stop.is_right(spans)
   claim adds_pairs(found, old found, spans, (a, b) => are_new(a, b, stop))
 
-  prove are_steepest_first(stop.arriving, spans) and are_strands(stop.starting, spans)
   add_less_steep_pairs(edit found, stop.arriving, stop.arriving, spans)
   add_pairs_between(edit found, stop.starting, stop.arriving, spans)
   add_all_pairs(edit found, stop.starting, spans)
@@ -153,12 +152,7 @@ fn add_pairs_between(
   proved require every it in these { those.count_of(it) == 0 }
   claim adds_pairs(found, old found, spans, (x, y) => one_in_each(x, y, these, those))
 
-  for at, a in these {
-    invariant adds_pairs(found, old found, spans, (x, y) => one_in_each(x, y, these[..at], those))
-
-    proof counts_one_more(these, at)
-    add_pairs(edit found, a, those, spans)
-  }
+  for a in these { add_pairs(edit found, a, those, spans) }
 }
 
 // Pairs every two of the strands.
@@ -166,12 +160,7 @@ fn add_all_pairs(edit found: List<IndexPair>, strands: [Strand], spans: ProofOnl
   proved require are_strands(strands, spans)
   claim adds_pairs(found, old found, spans, (x, y) => both_in(x, y, strands))
 
-  for at, a in strands {
-    invariant adds_pairs(found, old found, spans, (x, y) => both_in(x, y, strands[..at]))
-
-    proof counts_one_more(strands, at)
-    add_pairs(edit found, a, strands[..at], spans)
-  }
+  for at, a in strands { add_pairs(edit found, a, strands[..at], spans) }
 }
 
 // Takes strands in order from the least steep to the steepest, and pairs those of one direction.
@@ -378,7 +367,6 @@ proof fn only_joints_are_skipped(stop: Stop, spans: [Span]) {
   } by {
     geometry.reaches_its_ends(a.span, stop.position)
     geometry.reaches_its_ends(b.span, stop.position)
-    geometry.contact_starts_here(a.span, b.span, stop.position)
     if are_new(a, b, stop) { geometry.joint_seen_at(a.span, b.span, stop.position) }
   }
 }
