@@ -106,6 +106,22 @@ proof fn names_are_right<Label>(
   sweep.listed_strands(strands, spans, span => span.reaches(at))
 }
 
+proof fn names_follow_strands<Label>(
+  meeting: Meeting<Label>,
+  strands: [Strand],
+  segments: [Segment<Label>],
+) {
+  spec p = points.value_of(meeting.point)
+
+  require meeting.segments.size == strands.size
+  require every k, it in strands { meeting.segments[k].index == it.index }
+  require every index, segment in segments {
+    segment.holds(p) == any it in strands { it.index == index }
+  }
+
+  claim every index, segment in segments { meeting.names(index) == segment.holds(p) }
+}
+
 // Whether `found` is right for the part of the plane that the sweep has passed.
 spec fn are_meetings_up_to<Label>(
   found: [Meeting<Label>],

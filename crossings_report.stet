@@ -225,7 +225,11 @@ fn meeting_at<Label>(
     ends_here: strand.span.has_end_at(stop.position),
   })
 
-  Meeting { point: stop.position.exact(), kind, segments: participants }
+  meeting = Meeting { point: stop.position.exact(), kind, segments: participants }
+
+  // For a user's build: without this step, the proof takes a search that fails for some labels.
+  proof names_follow_strands(meeting, strands, segments)
+  meeting
 }
 
 fn stretch_of<Label>(shared: stretches.Shared, segments: [Segment<Label>]) -> Stretch<Label> {
